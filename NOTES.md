@@ -1,0 +1,15 @@
+# Notes
+
+## Open questions about the spec
+- **Does "its whole duration" include an action's first and last instants?** We say yes, which is the safer reading. A valve has to open at least a tick before a pour starts, and close at least a tick after it ends. So a pour of 5 ticks needs a hold of 7, where PDDL 2.1 would accept 5.
+- **May an action overlap itself?** We say no, though it may run again from the tick at which it ends. Otherwise even a tiny problem could take too long to refuse. To bake in two ovens at once, declare an action for each.
+- **Does the goal have one deadline, or one for each fact?** We say one, which is optional. A part that's due sooner is written as an outside event that removes a fact which that part needs.
+- **Does the goal have to last until the deadline?** We say no. It's reached at the first tick when every action has ended and all its facts hold, even if an outside event undoes it later.
+
+## Rules that must always hold
+1. An action has the facts that it needs when it starts and when it ends.
+2. A fact that's needed throughout an action holds for its whole duration.
+3. Events that interfere never share an instant.
+4. Every action that's started ends, and replaying the plan reaches the goal by its deadline.
+5. Running late within the slack that I was given never breaks the plan.
+6. I'm only told that there's no plan when there is none.
