@@ -1,0 +1,81 @@
+// What a user declares: actions, outside events and a goal.
+
+// The end of time. It leaves room to add up a few ticks and durations in an Int.
+pub const max_tick = 1 << 60
+
+pub type Tick = Int where 0 <= it <= max_tick
+pub type Length = Int where 1 <= it <= max_tick
+
+// The name of something that either holds or doesn't, such as "valve open".
+pub type Fact = Text
+
+// The start or the end of an action. What it needs has to hold just before it.
+pub data Endpoint { needs: List<Fact> = [], adds: List<Fact> = [], removes: List<Fact> = [] }
+
+pub data Action {
+  name: Text,
+  duration: Length,
+  at_start: Endpoint = Endpoint {},
+  throughout: List<Fact> = [],
+  at_end: Endpoint = Endpoint {},
+}
+
+// Something that happens at a known tick, whatever the plan does.
+pub data OutsideEvent { at: Tick, adds: List<Fact> = [], removes: List<Fact> = [] }
+
+pub data Problem {
+  // The facts that hold before tick 0. No others do.
+  initial: List<Fact> = [],
+  actions: List<Action> = [],
+  outside_events: List<OutsideEvent> = [],
+  // The facts that have to hold together, once every action has ended.
+  goal: List<Fact>,
+  // The last tick at which the goal may be reached.
+  deadline: Tick? = none,
+}
+
+// Why a problem has no clear meaning.
+pub type InvalidProblem =
+  | duplicate_action(Text)
+  | contradictory_action(Text, Fact)
+  | contradictory_outside_events(Tick, Fact)
+
+InvalidProblem is Shown {
+  fn text(self) -> Text {
+    match self {
+      :duplicate_action(name) => "two actions are named \"{name}\""
+      :contradictory_action(name, fact) => "\"{name}\" adds and removes \"{fact}\" at once"
+      :contradictory_outside_events(tick, fact) =>
+        "outside events both add and remove \"{fact}\" at tick {tick}"
+    }
+  }
+}
+
+// A fact that's needed throughout is needed at the start too, unless the start provides it.
+pub fn Action.start_needs(self) -> List<Fact> {
+  @at_start.needs + @throughout.filter(fact => not @at_start.adds.has(fact))
+}
+
+pub fn Action.end_needs(self) -> List<Fact> { @at_end.needs + @throughout }
+
+// The last tick that a plan may use.
+pub fn Problem.last_tick(self) -> Tick { @deadline else max_tick }
+
+pub fn validate(problem: Problem) fails InvalidProblem {
+  var names = Set<Text>()
+  for action in problem.actions {
+    if not names.add(action.name) { fail :duplicate_action(action.name) }
+    for endpoint in [action.at_start, action.at_end] {
+      if endpoint.adds.first_where(fact => endpoint.removes.has(fact)) is some(fact) {
+        fail :contradictory_action(action.name, fact)
+      }
+    }
+  }
+
+  added = Set.of(problem.outside_events.flat_map(event => event.adds.map(fact => (event.at, fact))))
+  for event in problem.outside_events {
+    if event.removes.first_where(fact => added.has((event.at, fact))) is some(fact) {
+      fail :contradictory_outside_events(event.at, fact)
+    }
+  }
+}
