@@ -1,0 +1,193 @@
+// Judges a list of timed actions by the rules. It knows nothing of how plans are found.
+
+import ./problems { Action, Fact, InvalidProblem, Problem, Tick }
+
+// One run of the action with this name.
+pub data Run { action: Text, start: Tick }
+
+pub type Cause = start_of(Text) | end_of(Text) | outside
+
+// Why some runs aren't a working plan.
+pub type Flaw =
+  | unknown_action(Text)
+  | ends_late(Run)
+  | overlaps_itself(Run)
+  | interference(Tick, Cause, Cause, Fact)
+  | unmet_need(Tick, Cause, Fact)
+  | interrupted(Tick, Run, Fact)
+  | goal_not_reached
+
+Cause is Shown {
+  fn text(self) -> Text {
+    match self {
+      :start_of(action) => "the start of \"{action}\""
+      :end_of(action) => "the end of \"{action}\""
+      :outside => "an outside event"
+    }
+  }
+}
+
+Flaw is Shown {
+  fn text(self) -> Text {
+    match self {
+      :unknown_action(name) => "no action is named \"{name}\""
+      :ends_late(run) => "\"{run.action}\" starts at tick {run.start}, too late to end in time"
+      :overlaps_itself(run) => "\"{run.action}\" starts at tick {run.start}, while it's running"
+      :interference(tick, first, second, fact) =>
+        "at tick {tick}, {first} and {second} interfere over \"{fact}\""
+      :unmet_need(tick, cause, fact) => "at tick {tick}, {cause} lacks \"{fact}\""
+      :interrupted(tick, run, fact) => "at tick {tick}, \"{run.action}\" loses \"{fact}\""
+      :goal_not_reached => "the goal isn't reached in time"
+    }
+  }
+}
+
+// A run, with the action that it names.
+data Span { action: Action, start: Tick }
+
+data Event { at: Int, cause: Cause, needs: List<Fact>, adds: List<Fact>, removes: List<Fact> }
+
+// Everything that happens, in no particular order.
+data Timeline { initial: List<Fact>, spans: List<Span>, events: List<Event> }
+
+// Returns the first tick at which every run has ended and the goal holds.
+pub fn replay(problem: Problem, runs: [Run]) -> Tick fails InvalidProblem | Flaw {
+  problems.validate(problem)
+  timeline = Timeline.new(problem, spans_of(problem.actions, runs))
+  timeline.check_ends(problem.last_tick())
+  timeline.check_repeats()
+  timeline.check_instants()
+  timeline.check_throughout()
+  timeline.check_needs()
+  timeline.finish(problem.goal, problem.last_tick()) else fail Flaw.goal_not_reached
+}
+
+fn spans_of(actions: [Action], runs: [Run]) -> List<Span> fails Flaw {
+  var spans = List<Span>()
+  for run in runs {
+    action =
+      actions.first_where(each => each.name == run.action) else fail :unknown_action(run.action)
+    spans.push(Span { action, start: run.start })
+  }
+
+  spans
+}
+
+fn Span.end(self) -> Int { @start + @action.duration }
+
+fn Span.run(self) -> Run { Run { action: @action.name, start: @start } }
+
+fn Span.start_event(self) -> Event {
+  Event {
+    at: @start,
+    cause: :start_of(@action.name),
+    needs: @action.start_needs(),
+    adds: @action.at_start.adds,
+    removes: @action.at_start.removes,
+  }
+}
+
+fn Span.end_event(self) -> Event {
+  Event {
+    at: @end(),
+    cause: :end_of(@action.name),
+    needs: @action.end_needs(),
+    adds: @action.at_end.adds,
+    removes: @action.at_end.removes,
+  }
+}
+
+fn Timeline.new(problem: Problem, take spans: List<Span>) -> Timeline {
+  outside = problem.outside_events.map(event => Event {
+    at: event.at,
+    cause: :outside,
+    needs: [],
+    adds: event.adds,
+    removes: event.removes,
+  })
+
+  events = spans.map(span => span.start_event()) + spans.map(span => span.end_event()) + outside
+  Timeline { initial: problem.initial, spans, events }
+}
+
+// Whether the fact holds once the events at this tick have happened.
+fn Timeline.holds_after(self, fact: Fact, tick: Int) -> Bool {
+  var last_removal = -1
+  for event in @events {
+    if last_removal < event.at <= tick and event.removes.has(fact) { last_removal = event.at }
+  }
+
+  (last_removal < 0 and @initial.has(fact))
+    or @events.any(event => last_removal < event.at <= tick and event.adds.has(fact))
+}
+
+fn Timeline.check_ends(self, last_tick: Tick) fails Flaw {
+  for span in @spans {
+    if span.end() > last_tick { fail :ends_late(span.run()) }
+  }
+}
+
+fn Timeline.check_repeats(self) fails Flaw {
+  for i, span in @spans {
+    for j, again in @spans {
+      if i != j
+          and span.start <= again.start < span.end()
+          and span.action.name == again.action.name {
+        fail :overlaps_itself(again.run())
+      }
+    }
+  }
+}
+
+fn Timeline.check_instants(self) fails Flaw {
+  for i, event in @events {
+    for j, other in @events {
+      if i != j and event.at == other.at and event.disturbs(other) is some(fact) {
+        fail :interference(event.at, event.cause, other.cause, fact)
+      }
+    }
+  }
+}
+
+// Returns a fact that this event changes and the other needs, or that it removes and the other
+// adds.
+fn Event.disturbs(self, other: Event) -> read Fact? {
+  @removes.first_where(fact => other.needs.has(fact) or other.adds.has(fact))
+    else @adds.first_where(fact => other.needs.has(fact))
+}
+
+fn Timeline.check_throughout(self) fails Flaw {
+  for span in @spans {
+    for fact in span.action.throughout {
+      for event in @events {
+        if span.start <= event.at < span.end() and event.removes.has(fact) {
+          fail :interrupted(event.at, span.run(), fact)
+        }
+      }
+    }
+  }
+}
+
+fn Timeline.check_needs(self) fails Flaw {
+  for event in @events {
+    for fact in event.needs {
+      if not @holds_after(fact, event.at - 1) { fail :unmet_need(event.at, event.cause, fact) }
+    }
+  }
+}
+
+// Nothing changes between events, so the goal is first reached at one of them, or at tick 0.
+fn Timeline.finish(self, goal: [Fact], last_tick: Tick) -> Tick? {
+  if @is_done(goal, 0) { return 0 }
+
+  var first = last_tick + 1
+  for event in @events {
+    if event.at < first and @is_done(goal, event.at) { first = event.at }
+  }
+
+  if first <= last_tick { first } else { none }
+}
+
+fn Timeline.is_done(self, goal: [Fact], tick: Int) -> Bool {
+  @spans.all(span => span.end() <= tick) and goal.all(fact => @holds_after(fact, tick))
+}

@@ -1,0 +1,27 @@
+// Small problems that several tests share.
+
+import overlap { Action, Endpoint, Fact, Length, OutsideEvent, Problem, Tick }
+
+// An action that needs some facts throughout, and ends by adding "NAME done".
+pub fn job(name: Str, duration: Length, take throughout: List<Fact> = []) -> Action {
+  Action { name, duration, throughout, at_end: Endpoint { adds: ["{name} done"] } }
+}
+
+// An action that makes a fact hold for as long as it runs.
+pub fn holder(name: Str, duration: Length, fact: Str) -> Action {
+  Action {
+    name,
+    duration,
+    at_start: Endpoint { adds: [fact] },
+    at_end: Endpoint { removes: [fact] },
+  }
+}
+
+pub fn window(fact: Str, opens: Tick, closes: Tick) -> List<OutsideEvent> {
+  [OutsideEvent { at: opens, adds: [fact] }, OutsideEvent { at: closes, removes: [fact] }]
+}
+
+// A pour of 5 ticks, which needs the valve to be held open.
+pub fn pouring(hold: Length) -> Problem {
+  Problem { actions: [holder("hold", hold, "open"), job("pour", 5, ["open"])], goal: ["pour done"] }
+}
