@@ -1,5 +1,7 @@
 // Judges a list of timed actions by the rules. It knows nothing of how plans are found.
 
+part rules
+
 import ./problems { Action, Fact, InvalidProblem, Problem, Tick }
 
 // One run of the action with this name.
@@ -46,14 +48,20 @@ Flaw is Shown {
 data Span { action: Action, start: Tick }
 
 data Event { at: Int, cause: Cause, needs: List<Fact>, adds: List<Fact>, removes: List<Fact> }
+  where at >= 0
 
 // Everything that happens, in no particular order.
 data Timeline { initial: List<Fact>, spans: List<Span>, events: List<Event> }
 
 // Returns the first tick at which every run has ended and the goal holds.
 pub fn replay(problem: Problem, runs: [Run]) -> Tick fails InvalidProblem | Flaw {
+  claim if succeeds { solves(problem, runs, result) }
+  claim if fails and problems.validate(problem) returns _ {
+    every finish: Tick { not solves(problem, runs, finish) }
+  }
+
   problems.validate(problem)
-  timeline = Timeline.new(problem, spans_of(problem.actions, runs))
+  timeline = timeline_of(problem, runs)
   timeline.check_ends(problem.last_tick())
   timeline.check_repeats()
   timeline.check_instants()
@@ -63,6 +71,12 @@ pub fn replay(problem: Problem, runs: [Run]) -> Tick fails InvalidProblem | Flaw
 }
 
 fn spans_of(actions: [Action], runs: [Run]) -> List<Span> fails Flaw {
+  claim succeeds == every run in runs {
+    any action in actions { action.name == run.action }
+  }
+
+  claim if succeeds { stand_for(result, actions, runs) }
+
   var spans = List<Span>()
   for run in runs {
     action =
@@ -78,6 +92,8 @@ fn Span.end(self) -> Int { @start + @action.duration }
 fn Span.run(self) -> Run { Run { action: @action.name, start: @start } }
 
 fn Span.start_event(self) -> Event {
+  claim result.starts(self)
+
   Event {
     at: @start,
     cause: :start_of(@action.name),
@@ -88,6 +104,8 @@ fn Span.start_event(self) -> Event {
 }
 
 fn Span.end_event(self) -> Event {
+  claim result.ends(self)
+
   Event {
     at: @end(),
     cause: :end_of(@action.name),
@@ -97,7 +115,14 @@ fn Span.end_event(self) -> Event {
   }
 }
 
-fn Timeline.new(problem: Problem, take spans: List<Span>) -> Timeline {
+fn timeline_of(problem: Problem, runs: [Run]) -> Timeline fails Flaw {
+  claim if succeeds {
+    stand_for(result.spans, problem.actions, runs) and result.follows(problem)
+  }
+
+  claim if succeeds { result.has_every_end() }
+
+  spans = spans_of(problem.actions, runs)
   outside = problem.outside_events.map(event => Event {
     at: event.at,
     cause: :outside,
@@ -112,8 +137,16 @@ fn Timeline.new(problem: Problem, take spans: List<Span>) -> Timeline {
 
 // Whether the fact holds once the events at this tick have happened.
 fn Timeline.holds_after(self, fact: Fact, tick: Int) -> Bool {
+  claim result == @is_true_after(fact, tick)
+
   var last_removal = -1
-  for event in @events {
+  for i, event in @events {
+    invariant last_removal == -1
+      or last_removal <= tick and not @is_left_alone(fact, last_removal, last_removal)
+    invariant every seen in @events[..i] {
+      not (last_removal < seen.at <= tick and seen.removes.has(fact))
+    }
+
     if last_removal < event.at <= tick and event.removes.has(fact) { last_removal = event.at }
   }
 
@@ -122,12 +155,16 @@ fn Timeline.holds_after(self, fact: Fact, tick: Int) -> Bool {
 }
 
 fn Timeline.check_ends(self, last_tick: Tick) fails Flaw {
+  claim succeeds == every span in @spans { span.start + span.action.duration <= last_tick }
+
   for span in @spans {
     if span.end() > last_tick { fail :ends_late(span.run()) }
   }
 }
 
 fn Timeline.check_repeats(self) fails Flaw {
+  claim succeeds == @spaces_repeats()
+
   for i, span in @spans {
     for j, again in @spans {
       if i != j
@@ -140,6 +177,8 @@ fn Timeline.check_repeats(self) fails Flaw {
 }
 
 fn Timeline.check_instants(self) fails Flaw {
+  claim succeeds == @separates_interference()
+
   for i, event in @events {
     for j, other in @events {
       if i != j and event.at == other.at and event.disturbs(other) is some(fact) {
@@ -152,11 +191,15 @@ fn Timeline.check_instants(self) fails Flaw {
 // Returns a fact that this event changes and the other needs, or that it removes and the other
 // adds.
 fn Event.disturbs(self, other: Event) -> read Fact? {
+  claim (result is not none) == interfere(self, other)
+
   @removes.first_where(fact => other.needs.has(fact) or other.adds.has(fact))
     else @adds.first_where(fact => other.needs.has(fact))
 }
 
 fn Timeline.check_throughout(self) fails Flaw {
+  claim succeeds == @keeps_facts_throughout()
+
   for span in @spans {
     for fact in span.action.throughout {
       for event in @events {
@@ -169,6 +212,8 @@ fn Timeline.check_throughout(self) fails Flaw {
 }
 
 fn Timeline.check_needs(self) fails Flaw {
+  claim succeeds == @meets_needs()
+
   for event in @events {
     for fact in event.needs {
       if not @holds_after(fact, event.at - 1) { fail :unmet_need(event.at, event.cause, fact) }
@@ -178,6 +223,14 @@ fn Timeline.check_needs(self) fails Flaw {
 
 // Nothing changes between events, so the goal is first reached at one of them, or at tick 0.
 fn Timeline.finish(self, goal: [Fact], last_tick: Tick) -> Tick? {
+  proved require @has_every_end()
+
+  claim if result is some(finish) {
+    finish <= last_tick and @first_reaches(goal, finish)
+  } else {
+    every tick in 0..=last_tick { not @reaches(goal, tick) }
+  }
+
   if @is_done(goal, 0) { return 0 }
 
   var first = last_tick + 1
@@ -185,9 +238,15 @@ fn Timeline.finish(self, goal: [Fact], last_tick: Tick) -> Tick? {
     if event.at < first and @is_done(goal, event.at) { first = event.at }
   }
 
+  prove every tick in 0..first { not @reaches(goal, tick) } by {
+    only_events_reach_the_goal(self, goal, tick)
+  }
+
   if first <= last_tick { first } else { none }
 }
 
 fn Timeline.is_done(self, goal: [Fact], tick: Int) -> Bool {
+  claim result == @reaches(goal, tick)
+
   @spans.all(span => span.end() <= tick) and goal.all(fact => @holds_after(fact, tick))
 }

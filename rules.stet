@@ -1,0 +1,144 @@
+// The rules of NOTES.md, stated for every tick. They're only used in proofs.
+
+part of replaying
+
+// Whether the runs are a working plan, which first reaches the goal at `finish`.
+pub spec fn solves(problem: Problem, runs: [Run], finish: Int) -> Bool {
+  timeline_of(problem, runs) returns timeline
+    and timeline.is_lawful()
+    and timeline.first_reaches(problem.goal, finish)
+    and if problem.deadline is some(deadline) { finish <= deadline }
+}
+
+spec fn stand_for(spans: [Span], actions: [Action], runs: [Run]) -> Bool {
+  spans.size == runs.size and every i, span in spans {
+    span.start == runs[i].start and span.action.name == runs[i].action and actions.has(span.action)
+  }
+}
+
+// The events are just the spans' starts, then their ends, and then the outside events.
+spec fn Timeline.follows(self, problem: Problem) -> Bool {
+  @initial == problem.initial
+    and @events.size == 2 * @spans.size + problem.outside_events.size
+    and (every i, span in @spans { @events[i].starts(span) })
+    and (every i, span in @spans { @events[@spans.size + i].ends(span) })
+    and every i, outside in problem.outside_events {
+      @events[2 * @spans.size + i].changes(outside.at, outside.adds, outside.removes)
+    }
+}
+
+spec fn Event.changes(self, at: Int, adds: [Fact], removes: [Fact]) -> Bool {
+  @at == at and @adds == adds and @removes == removes
+}
+
+spec fn Event.starts(self, span: Span) -> Bool {
+  @changes(span.start, span.action.at_start.adds, span.action.at_start.removes)
+    and (every fact in span.action.at_start.needs { @needs.has(fact) })
+    and every fact in span.action.throughout { @needs.has(fact) or @adds.has(fact) }
+}
+
+spec fn Event.ends(self, span: Span) -> Bool {
+  @changes(span.start + span.action.duration, span.action.at_end.adds, span.action.at_end.removes)
+    and @needs == span.action.at_end.needs + span.action.throughout
+}
+
+spec fn Timeline.is_lawful(self) -> Bool {
+  @meets_needs() and @keeps_facts_throughout() and @separates_interference() and @spaces_repeats()
+}
+
+// A fact holds if it held at first or has been added, and nothing has removed it since.
+spec fn Timeline.is_true_after(self, fact: Fact, tick: Int) -> Bool {
+  (@initial.has(fact) and @is_left_alone(fact, 0, tick)) or any event in @events {
+    event.at <= tick and event.adds.has(fact) and @is_left_alone(fact, event.at, tick)
+  }
+}
+
+spec fn Timeline.is_left_alone(self, fact: Fact, from: Int, to: Int) -> Bool {
+  every event in @events { not (from <= event.at <= to and event.removes.has(fact)) }
+}
+
+spec fn Timeline.meets_needs(self) -> Bool {
+  every event in @events {
+    every fact in event.needs { @is_true_after(fact, event.at - 1) }
+  }
+}
+
+spec fn Timeline.keeps_facts_throughout(self) -> Bool {
+  every span in @spans {
+    every fact in span.action.throughout {
+      @is_left_alone(fact, span.start, span.start + span.action.duration - 1)
+    }
+  }
+}
+
+spec fn interfere(a: Event, b: Event) -> Bool {
+  (any fact in a.adds { b.needs.has(fact) })
+    or any fact in a.removes { b.needs.has(fact) or b.adds.has(fact) }
+}
+
+spec fn Timeline.separates_interference(self) -> Bool {
+  every i, a in @events {
+    every j, b in @events {
+      if i != j and a.at == b.at { not interfere(a, b) }
+    }
+  }
+}
+
+spec fn Timeline.spaces_repeats(self) -> Bool {
+  every i, a in @spans {
+    every j, b in @spans {
+      if i != j and a.action.name == b.action.name and a.start <= b.start {
+        a.start + a.action.duration <= b.start
+      }
+    }
+  }
+}
+
+spec fn Timeline.reaches(self, goal: [Fact], tick: Int) -> Bool {
+  (every span in @spans { span.start + span.action.duration <= tick })
+    and every fact in goal { @is_true_after(fact, tick) }
+}
+
+spec fn Timeline.first_reaches(self, goal: [Fact], finish: Int) -> Bool {
+  finish >= 0 and @reaches(goal, finish) and every tick in 0..finish { not @reaches(goal, tick) }
+}
+
+spec fn Timeline.has_event_at(self, tick: Int) -> Bool {
+  any event in @events { event.at == tick }
+}
+
+spec fn Timeline.has_every_end(self) -> Bool {
+  every span in @spans { @has_event_at(span.start + span.action.duration) }
+}
+
+// If the goal isn't reached at tick 0 or at any event so far, it isn't reached between events.
+proof fn only_events_reach_the_goal(timeline: Timeline, goal: [Fact], tick: Int) {
+  require tick >= 0, timeline.has_every_end(), not timeline.reaches(goal, 0)
+  require every event in timeline.events { event.at > tick or not timeline.reaches(goal, event.at) }
+  claim not timeline.reaches(goal, tick)
+  decreases tick
+
+  if tick > 0 and not timeline.has_event_at(tick) {
+    only_events_reach_the_goal(timeline, goal, tick - 1)
+    prove every fact in goal {
+      timeline.is_true_after(fact, tick) == timeline.is_true_after(fact, tick - 1)
+    }
+  }
+}
+
+// The harm that the rules are there to prevent, in the terms that the user declared.
+spec fn Timeline.provides_for(self, action: Action, start: Int) -> Bool {
+  end = start + action.duration
+  (every fact in action.at_start.needs { @is_true_after(fact, start - 1) })
+    and (every fact in action.at_end.needs { @is_true_after(fact, end - 1) })
+    and every fact in action.throughout {
+      every tick in start..end { @is_true_after(fact, tick) }
+    }
+}
+
+pub proof fn no_action_goes_without(problem: Problem, runs: [Run], finish: Int) {
+  require solves(problem, runs, finish)
+
+  claim timeline_of(problem, runs) returns timeline
+    and every i, run in runs { timeline.provides_for(timeline.spans[i].action, run.start) }
+}
