@@ -38,6 +38,7 @@ pub data Problem {
 pub type InvalidProblem =
   | duplicate_action(Text)
   | contradictory_action(Text, Fact)
+  | self_defeating_action(Text, Fact)
   | contradictory_outside_events(Tick, Fact)
 
 InvalidProblem is Shown {
@@ -45,6 +46,8 @@ InvalidProblem is Shown {
     match self {
       :duplicate_action(name) => "two actions are named \"{name}\""
       :contradictory_action(name, fact) => "\"{name}\" adds and removes \"{fact}\" at once"
+      :self_defeating_action(name, fact) =>
+        "\"{name}\" starts by removing \"{fact}\", which it needs throughout"
       :contradictory_outside_events(tick, fact) =>
         "outside events both add and remove \"{fact}\" at tick {tick}"
     }
@@ -69,6 +72,10 @@ pub fn validate(problem: Problem) fails InvalidProblem {
       if endpoint.adds.first_where(fact => endpoint.removes.has(fact)) is some(fact) {
         fail :contradictory_action(action.name, fact)
       }
+    }
+
+    if action.at_start.removes.first_where(fact => action.throughout.has(fact)) is some(fact) {
+      fail :self_defeating_action(action.name, fact)
     }
   }
 

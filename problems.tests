@@ -13,6 +13,17 @@ test "an action can't add and remove a fact at the same end" {
   )
 }
 
+test "an action can't start by removing what it needs throughout" {
+  at_start = Endpoint { removes: ["lit"] }
+  action = Action { name: "read", duration: 1, at_start, throughout: ["lit"] }
+  expect validate(Problem { actions: [action], goal: [] }) fails :self_defeating_action(
+    "read",
+    "lit",
+  )
+  expect "{InvalidProblem.self_defeating_action("read", "lit")}"
+    == `"read" starts by removing "lit", which it needs throughout`
+}
+
 fn light_from_3_until(tick: Tick) -> Problem {
   Problem {
     outside_events: [

@@ -1,0 +1,111 @@
+// A problem in the form that the planner works on, with numbers in place of names.
+
+import bitset { BitSet }
+import ../problems { Action, Fact, Length, OutsideEvent, Problem, Tick }
+
+pub type FactId = Size
+pub type JobId = Size
+pub type EventId = Size
+
+pub type Kind = start(JobId) | end(JobId) | outside(Tick)
+
+pub data Event { kind: Kind, needs: List<FactId>, adds: List<FactId>, removes: List<FactId> }
+
+// An action that could help to reach the goal.
+pub data Job { name: Text, duration: Length, throughout: List<FactId> }
+
+pub data Task {
+  fact_count: Size,
+  initial: BitSet,
+  jobs: List<Job>,
+  // Each job's start and end, and then the outside events in order of time, one for each tick.
+  events: List<Event>,
+  goal: List<FactId>,
+  last_tick: Tick,
+}
+
+pub fn Task.new(problem: Problem) -> Task {
+  var ids = Map<Fact, FactId>(), jobs = List<Job>(), events = List<Event>()
+  for job, action in useful_actions(problem) {
+    throughout = number(edit ids, action.throughout)
+    jobs.push(Job { name: action.name, duration: action.duration, throughout })
+    events.push(Event {
+      kind: :start(job),
+      needs: number(edit ids, action.start_needs()),
+      adds: number(edit ids, action.at_start.adds),
+      removes: number(edit ids, action.at_start.removes),
+    })
+
+    events.push(Event {
+      kind: :end(job),
+      needs: number(edit ids, action.end_needs()),
+      adds: number(edit ids, action.at_end.adds),
+      removes: number(edit ids, action.at_end.removes),
+    })
+  }
+
+  for outside in merge_by_tick(problem.outside_events) {
+    events.push(Event {
+      kind: :outside(outside.at),
+      needs: [],
+      adds: number(edit ids, outside.adds),
+      removes: number(edit ids, outside.removes),
+    })
+  }
+
+  initial = BitSet.of(number(edit ids, problem.initial))
+  goal = number(edit ids, problem.goal)
+  Task { fact_count: ids.size, initial, jobs, events, goal, last_tick: problem.last_tick() }
+}
+
+pub fn start_of(job: JobId) -> EventId { 2 * job }
+
+pub fn end_of(job: JobId) -> EventId { 2 * job + 1 }
+
+pub fn Task.first_outside(self) -> EventId { 2 * @jobs.size }
+
+// Returns none if the id isn't an outside event's, as when it's past the last of them.
+pub fn Task.outside_tick(self, id: EventId) -> Tick? {
+  if (try @events.get(id)).kind is :outside(tick) { tick } else { none }
+}
+
+// Returns the facts' ids, without repeats, and gives an id to each fact that's new.
+fn number(edit ids: Map<Fact, FactId>, facts: [Fact]) -> List<FactId> {
+  var found = facts.map(fact => ids.get_or_insert(fact, ids.size))
+  found.sort()
+  found.dedup()
+  found
+}
+
+// Nothing needs a fact to be absent, so an action only helps if it adds one that's wanted.
+fn useful_actions(problem: Problem) -> List<Action> {
+  var providers = Map<Fact, List<Size>>()
+  for index, action in problem.actions {
+    for fact in action.at_start.adds + action.at_end.adds {
+      providers.get_or_insert(fact, []).push(index)
+    }
+  }
+
+  var wanted = copy problem.goal, useful = BitSet.new()
+  while wanted.pop() is some(fact) {
+    indexes = providers.swap_remove(fact) else continue
+    for index in indexes {
+      action = problem.actions[index]
+      if useful.add(index) { wanted.append(action.start_needs() + action.end_needs()) }
+    }
+  }
+
+  useful.list().map(index => problem.actions[index])
+}
+
+// The goal can't be reached between two outside events that share a tick, so they count as one.
+fn merge_by_tick(events: [OutsideEvent]) -> List<OutsideEvent> {
+  var merged = Map<Tick, OutsideEvent>()
+  for event in events {
+    edit whole = merged.get_or_insert(event.at, OutsideEvent { at: event.at })
+    whole.adds.extend(event.adds)
+    whole.removes.extend(event.removes)
+  }
+
+  merged.values().sorted_by(event => event.at)
+}

@@ -1,0 +1,53 @@
+// Which sequences of events make sense, if we leave time aside.
+
+import bitset { BitSet }
+import ./numbering { EventId, FactId, JobId, Task }
+
+// Where a sequence of events leads.
+pub data Situation {
+  facts: BitSet,
+  running: List<JobId>,  // In ascending order, so that equal situations have equal keys.
+  next_outside: EventId,
+}
+
+pub type SituationKey = (List<u64>, List<JobId>, EventId)
+
+pub fn Situation.new(task: Task) -> Situation {
+  Situation { facts: task.initial, running: [], next_outside: task.first_outside() }
+}
+
+pub fn Situation.key(self) -> SituationKey { (copy @facts.key(), @running, @next_outside) }
+
+// Whether the event can come next.
+pub fn Situation.allows(self, task: Task, id: EventId) -> Bool {
+  event = task.events[id]
+  is_in_turn = match event.kind {
+    :start(job) => not @running.has(job)
+    :end(job) => @running.has(job)
+    :outside(_) => id == @next_outside
+  }
+
+  is_in_turn and @has_all(event.needs) and @running.all(job => not interrupts(task, id, job))
+}
+
+pub fn Situation.apply(edit self, task: Task, id: EventId) {
+  event = task.events[id]
+  for fact in event.removes { @facts.remove(fact) }
+  for fact in event.adds { @facts.add(fact) }
+
+  match event.kind {
+    :start(job) => @running.insert(@running.partition_point(other => other < job), job)
+    :end(job) => @running.retain(other => other != job)
+    :outside(_) => @next_outside += 1
+  }
+}
+
+pub fn Situation.is_goal(self, task: Task) -> Bool { @running.is_empty() and @has_all(task.goal) }
+
+fn Situation.has_all(self, facts: [FactId]) -> Bool { facts.all(fact => @facts.has(fact)) }
+
+// A job's own end may use up a fact that the job needs throughout.
+fn interrupts(task: Task, id: EventId, job: JobId) -> Bool {
+  id != numbering.end_of(job)
+    and task.events[id].removes.any(fact => task.jobs[job].throughout.has(fact))
+}
