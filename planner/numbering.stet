@@ -20,6 +20,8 @@ pub data Task {
   jobs: List<Job>,
   // Each job's start and end, and then the outside events in order of time, one for each tick.
   events: List<Event>,
+  // For each event, a tick after which no plan can have it. It's negative if none ever can.
+  expiries: List<Int>,
   goal: List<FactId>,
   last_tick: Tick,
 }
@@ -55,7 +57,9 @@ pub fn Task.new(problem: Problem) -> Task {
 
   initial = BitSet.of(number(edit ids, problem.initial))
   goal = number(edit ids, problem.goal)
-  Task { fact_count: ids.size, initial, jobs, events, goal, last_tick: problem.last_tick() }
+  last_tick = problem.last_tick()
+  expiries = find_expiries(jobs, events, ids.size, last_tick)
+  Task { fact_count: ids.size, initial, jobs, events, expiries, goal, last_tick }
 }
 
 pub fn start_of(job: JobId) -> EventId { 2 * job }
@@ -108,4 +112,28 @@ fn merge_by_tick(events: [OutsideEvent]) -> List<OutsideEvent> {
   }
 
   merged.values().sorted_by(event => event.at)
+}
+
+// An event expires at the deadline, or when a fact that it needs is removed for good.
+fn find_expiries(jobs: [Job], events: [Event], fact_count: Size, last_tick: Tick) -> List<Int> {
+  var usable_until = List.filled(fact_count, Int(last_tick))
+  for event in events {
+    :outside(tick) = event.kind else continue
+    if tick > last_tick { break }
+    for fact in event.removes { usable_until[fact] = tick - 1 }
+    for fact in event.adds { usable_until[fact] = last_tick }
+  }
+
+  for event in events {
+    if event.kind is :outside(_) { continue }
+    for fact in event.adds { usable_until[fact] = last_tick }
+  }
+
+  var expiries =
+    events.map(event => event.needs.map(fact => usable_until[fact]).min() else last_tick)
+  for id, job in jobs {
+    expiries[start_of(id)] = min(expiries[start_of(id)], expiries[end_of(id)] - job.duration)
+  }
+
+  expiries
 }

@@ -1,0 +1,135 @@
+// Checks, an event at a time, that a sequence can still be given times.
+//
+// A running job's start isn't fixed, since its end may yet have to wait, and would pull the start
+// along, with all that depends on it. That's the only way for the future to move the past. So of
+// the whole temporal network, we only keep the longest paths from tick 0 and from each of those
+// starts.
+
+import ./gating { Delay, Gate, Gates }
+import ./numbering { EventId, JobId, Task, end_of }
+
+// A point in time, and what has to come after it.
+pub type Anchor {
+  // The last tick that this point can move to.
+  latest: Int,
+  // How soon after this point each gate can open. A gate that isn't here doesn't depend on it.
+  lags: Map<Gate, Int> = Map(),
+}
+
+pub type Timing {
+  origin: Anchor = Anchor { latest: 0 },
+  // The start of each job that's running.
+  starts: Map<JobId, Anchor> = Map(),
+}
+
+// No times fit the sequence.
+data Impossible {}
+
+pub fn Timing.new() -> Timing { Timing {} }
+
+// Returns the timing with one more event, or none if that's impossible.
+pub fn Timing.after(self, task: Task, gates: Gates, id: EventId, next_outside: EventId) -> Timing? {
+  var next = copy self
+  {
+    match task.events[id].kind {
+      :start(job) => next.start(gates, job, gates.latest(task, id, next_outside))
+      :end(job) => next.end(task, gates, job, gates.latest(task, id, next_outside))
+      :outside(tick) => next.origin.record(gates.delays[id], tick, task.last_tick)
+    }
+
+    next.pull_starts(task, gates)
+  } catch Impossible(_) {
+    return none
+  }
+
+  next
+}
+
+// The first tick by which everything in the sequence can be over.
+pub fn Timing.finish(self) -> Int { @origin.opening([gating.finish_gate]) else 0 }
+
+// Whether all that can follow `other` can follow this too. The same jobs have to be running in
+// both.
+pub fn Timing.is_as_loose_as(self, other: Timing) -> Bool {
+  @origin.is_as_loose_as(other.origin)
+    and @starts.all((job, start) => start.is_as_loose_as(other.starts[job]))
+}
+
+fn Timing.start(edit self, gates: Gates, job: JobId, latest: Int) {
+  id = numbering.start_of(job)
+  var start = Anchor { latest }
+  start.record(gates.delays[id], 0, latest)
+  @wait_for(gates.waits[id], start, 0)
+  @starts[job] = start
+}
+
+fn Timing.end(edit self, task: Task, gates: Gates, job: JobId, latest: Int) {
+  duration = task.jobs[job].duration
+  var start = @starts.swap_remove(job) else panic("only a running job ends")
+  start.record(gates.delays[end_of(job)], duration, latest)
+  @wait_for(gates.waits[end_of(job)], start, duration)
+
+  // The job's next start will set this gate afresh.
+  @origin.lags.swap_remove(gating.end_gate(job))
+  for _, edit other in @starts { other.lags.swap_remove(gating.end_gate(job)) }
+}
+
+// Every running job will end, so we make each end wait for its gates now, and find conflicts early.
+fn Timing.pull_starts(edit self, task: Task, gates: Gates) {
+  for job in @starts.keys() {
+    @wait_for(gates.waits[end_of(job)], @starts[job], task.jobs[job].duration)
+  }
+
+  for job, start in @starts {
+    if start.opening(gates.waits[end_of(job)]) is some(lag) and lag > task.jobs[job].duration {
+      fail Impossible {}
+    }
+  }
+}
+
+// Makes the event that's `offset` ticks after `start` wait for some gates.
+fn Timing.wait_for(edit self, waits: [Gate], start: Anchor, offset: Int) {
+  @origin.precede(start, (@origin.opening(waits) else 0) - offset)
+  for _, edit other in @starts {
+    if other.opening(waits) is some(lag) { other.precede(start, lag - offset) }
+  }
+}
+
+// Returns how soon after this point the gates can all be open, or none if none depends on it.
+fn Anchor.opening(self, waits: [Gate]) -> Int? {
+  var longest: Int? = none
+  for gate in waits {
+    if @lags.get(gate) is some(lag) { longest = max(longest else lag, lag) }
+  }
+
+  longest
+}
+
+// Adds an event that's exactly `offset` ticks after this point, and no later than `latest`.
+fn Anchor.record(edit self, delays: [Delay], offset: Int, latest: Int) {
+  @limit(latest - offset)
+  for delay in delays { @delay(delay.gate, offset + delay.lag) }
+}
+
+// Adds another point that's at least `lag` ticks after this one.
+fn Anchor.precede(edit self, later: Anchor, lag: Int) {
+  @limit(later.latest - lag)
+  for gate, further in later.lags { @delay(gate, lag + further) }
+}
+
+fn Anchor.limit(edit self, latest: Int) {
+  if latest < 0 { fail Impossible {} }
+  @latest = min(@latest, latest)
+}
+
+// A negative lag is raised to 0, or else lags could shrink forever, and the search might never end.
+// That loses no plan, since each has a sequence in which no event is earlier than those before it.
+fn Anchor.delay(edit self, gate: Gate, lag: Int) {
+  edit known = @lags.get_or_insert(gate, 0)
+  known = max(known, lag)
+}
+
+fn Anchor.is_as_loose_as(self, other: Anchor) -> Bool {
+  @latest >= other.latest
+    and @lags.all((gate, lag) => other.lags.get(gate) is some(theirs) and lag <= theirs)
+}
