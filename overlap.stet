@@ -2,6 +2,10 @@
 
 pub module
 
+import ./planner/numbering { Task }
+import ./planner/scheduling { Schedule }
+import ./planner/search
+import ./plans
 import ./problems
 import ./replaying
 
@@ -19,6 +23,30 @@ pub type InvalidProblem = problems.InvalidProblem
 pub type Run = replaying.Run
 pub type Cause = replaying.Cause
 pub type Flaw = replaying.Flaw
+
+pub type Plan = plans.Plan
+pub type Step = plans.Step
+pub type NoPlan = search.NoPlan
+
+// Finds a plan that reaches the goal by its deadline, though not always the shortest. A hard
+// problem can take exponential time and memory, and `max_states` says when to give up.
+pub fn find_plan(problem: Problem, max_states: Size? = none) -> Plan fails InvalidProblem | NoPlan {
+  claim if succeeds { replaying.solves(problem, result.runs(), result.finish) }
+
+  problems.validate(problem)
+  task = Task.new(problem)
+  schedule = Schedule.new(task, search.find_sequence(task, max_states))
+
+  var plan = Plan { steps: [], finish: 0 }
+  for run, start in schedule.earliest_starts() {
+    job = task.jobs[schedule.jobs[run]]
+    plan.steps.push(Step { action: job.name, start, end: start + job.duration })
+  }
+
+  plan.steps.sort_by(step => step.start)
+  plan.finish = replaying.replay(problem, plan.runs()) catch _ { panic("the planner broke a rule") }
+  plan
+}
 
 // Checks a plan that you wrote or changed, whose runs may be in any order. Returns the first tick
 // at which they've all ended and the goal holds.
