@@ -1,0 +1,46 @@
+// Compares the package with the model, on small random problems.
+
+import overlap { Problem, Run }
+import random
+import ./model { random_world }
+
+const worlds_per_seed = 10
+
+test "a plan is found just when there is one, even for the tightest deadline" (seed: u64) {
+  set_time_limit(120s)
+  var rng = random.new(seed)
+  for _ in 0..worlds_per_seed {
+    world = random_world(edit rng)
+    problem = world.problem()
+    soonest = world.soonest_finish() else {
+      expect overlap.find_plan(problem) fails :impossible
+      continue
+    }
+
+    plan = overlap.find_plan(problem)
+    expect world.finish_of(plan.runs()) == plan.finish
+
+    tight = overlap.find_plan(Problem { ..problem, deadline: soonest })
+    expect tight.finish == soonest and world.finish_of(tight.runs()) == soonest
+    if soonest > 0 {
+      expect overlap.find_plan(Problem { ..problem, deadline: soonest - 1 }) fails :impossible
+    }
+  }
+}
+
+test "replay agrees with the model about random runs" (seed: u64) {
+  var rng = random.new(seed)
+  for _ in 0..worlds_per_seed {
+    world = random_world(edit rng)
+    problem = world.problem()
+    for count in 0..5 {
+      runs = List.filled_by(count, _ => Run {
+        action: problem.actions[rng.below(problem.actions.size)].name,
+        start: rng.below(10),
+      })
+
+      finish = some(Int(overlap.replay(problem, runs))) catch _ { none }
+      expect finish == world.finish_of(runs)
+    }
+  }
+}

@@ -1,0 +1,181 @@
+// A slow planner that tries every choice at every tick. It calls none of the package's code.
+
+import overlap { Action, Endpoint, Fact, OutsideEvent, Problem, Run, Tick }
+import random { Rng }
+
+// Each set of facts is a bit mask.
+data Change { needs: u8 = 0, adds: u8, removes: u8 }
+data Activity { duration: Int, first: Change, during: u8, last: Change }
+
+pub type World {
+  initial: u8,
+  activities: List<Activity>,
+  outside: List<(Int, Change)>,
+  goal: u8,
+  deadline: Tick?,
+}
+
+const fact_count = 5
+const most_activities = 4
+const last_outside_tick = 12
+
+// `left` has the ticks until each activity ends, or 0 if it isn't running.
+data Snapshot { facts: u8, left: [u8; most_activities] = [0; most_activities] }
+
+// Plays one tick, in which the activities in the mask start. Returns none if that breaks a rule.
+fn World.play(self, before: Snapshot, tick: Int, starting: Int) -> Snapshot? {
+  var after = before, changes = List<Change>(), guarded: u8 = 0
+  for (at, change) in @outside {
+    if at == tick { changes.push(change) }
+  }
+
+  for i, activity in @activities {
+    if before.left[i] == 1 {
+      changes.push(Change { ..activity.last, needs: activity.last.needs | activity.during })
+    }
+
+    if before.left[i] > 0 { after.left[i] -= 1 }
+    if ((starting >> i) & 1) == 1 {
+      if after.left[i] > 0 { return none }
+      after.left[i] = u8(activity.duration)
+      needs = activity.first.needs | (activity.during & ~activity.first.adds)
+      changes.push(Change { ..activity.first, needs })
+    }
+
+    if after.left[i] > 0 { guarded |= activity.during }
+  }
+
+  var all = Change { adds: 0, removes: 0 }
+  for change in changes {
+    if (change.needs & (~before.facts | all.adds | all.removes)) != 0 { return none }
+    if (change.adds & (all.needs | all.removes)) != 0 { return none }
+    if (change.removes & (all.needs | all.adds)) != 0 { return none }
+    all.needs |= change.needs
+    all.adds |= change.adds
+    all.removes |= change.removes
+  }
+
+  after.facts = (before.facts & ~all.removes) | all.adds
+  if (guarded & ~after.facts) == 0 { after } else { none }
+}
+
+fn World.is_done(self, snapshot: Snapshot) -> Bool {
+  (@goal & ~snapshot.facts) == 0 and snapshot.left.all(left => left == 0)
+}
+
+// Returns the first tick at which any plan is done.
+pub fn World.soonest_finish(self) -> Int? {
+  var snapshots: List<Snapshot> = [Snapshot { facts: @initial }], seen = Set<Snapshot>(), tick = 0
+  while not snapshots.is_empty() and tick <= (@deadline else tick) {
+    // Once the outside events are over, it's no use to be in the same position again later.
+    if tick <= last_outside_tick { seen.clear() }
+
+    for before in replace(edit snapshots, []) {
+      for starting in 0..1 << @activities.size {
+        after = @play(before, tick, starting) else continue
+        if @is_done(after) { return tick }
+        if seen.add(after) { snapshots.push(after) }
+      }
+    }
+
+    tick += 1
+  }
+
+  none
+}
+
+// Returns the first tick at which these runs are done, or none if they don't work.
+pub fn World.finish_of(self, runs: [Run]) -> Int? {
+  last_start = runs.map(run => run.start).max() else 0
+  quiet = last_start + @activities.sum(activity => activity.duration) + last_outside_tick
+  var snapshot = Snapshot { facts: @initial }
+  for tick in 0..=(@deadline else quiet) {
+    var starting = 0
+    for i in 0..@activities.size {
+      count = runs.count(run => run.start == tick and run.action == "action {i}")
+      if count > 1 { return none }
+      starting += count << i
+    }
+
+    snapshot = try @play(snapshot, tick, starting)
+    if tick >= last_start and @is_done(snapshot) { return tick }
+  }
+
+  none
+}
+
+pub fn World.problem(self) -> Problem {
+  var actions = List<Action>()
+  for i, activity in @activities {
+    actions.push(Action {
+      name: "action {i}",
+      duration: activity.duration,
+      at_start: activity.first.endpoint(),
+      throughout: names(activity.during),
+      at_end: activity.last.endpoint(),
+    })
+  }
+
+  outside_events = @outside.map(((at, change)) => OutsideEvent {
+    at,
+    adds: names(change.adds),
+    removes: names(change.removes),
+  })
+
+  Problem {
+    initial: names(@initial),
+    actions,
+    outside_events,
+    goal: names(@goal),
+    deadline: @deadline,
+  }
+}
+
+fn Change.endpoint(self) -> Endpoint {
+  Endpoint { needs: names(@needs), adds: names(@adds), removes: names(@removes) }
+}
+
+fn names(mask: u8) -> List<Fact> {
+  var facts = List<Fact>()
+  for bit in 0..fact_count {
+    if ((mask >> bit) & 1) == 1 { facts.push("fact {bit}") }
+  }
+
+  facts
+}
+
+pub fn random_world(edit rng: Rng) -> World {
+  activities = List.filled_by(rng.between(2, most_activities), _ => random_activity(edit rng))
+  outside = List.filled_by(
+    rng.below(4),
+    i => (4 * i + rng.below(4), Change { ..random_change(edit rng), needs: 0 }),
+  )
+
+  initial = random_facts(edit rng, 0.3)
+  deadline: Tick? = if rng.chance(0.5) { rng.below(25) } else { none }
+  World { initial, activities, outside, goal: random_facts(edit rng, 0.5), deadline }
+}
+
+fn random_activity(edit rng: Rng) -> Activity {
+  first = random_change(edit rng)
+  var last = random_change(edit rng)
+
+  // A fact that only holds while this runs is what makes others overlap it.
+  if rng.chance(0.5) { last.removes |= first.adds & ~last.adds }
+  during = random_facts(edit rng, 0.15) & ~first.removes
+  Activity { duration: rng.between(1, 7), first, during, last }
+}
+
+fn random_change(edit rng: Rng) -> Change {
+  adds = random_facts(edit rng, 0.25)
+  Change { needs: random_facts(edit rng, 0.1), adds, removes: random_facts(edit rng, 0.2) & ~adds }
+}
+
+fn random_facts(edit rng: Rng, chance: F64) -> u8 {
+  var mask: u8 = 0
+  for bit in 0..fact_count {
+    if rng.chance(chance) { mask |= 1 << bit }
+  }
+
+  mask
+}
