@@ -19,6 +19,8 @@ pub type Gates {
   // These two have an item for each event.
   pub readonly waits: List<List<Gate>>,
   pub readonly delays: List<List<Delay>>,
+  // For each gate, the starts and ends that wait for it.
+  pub readonly waiters: List<List<EventId>>,
   // For each gate, the ticks of the outside events that use it, in order.
   appointments: List<List<Tick>>,
 }
@@ -31,6 +33,8 @@ fn event_gate(id: EventId) -> Gate { 1 + id }
 
 pub fn end_gate(job: JobId) -> Gate { event_gate(numbering.end_of(job)) }
 
+pub fn need_gate(task: Task, fact: FactId) -> Gate { fact_gate(task, fact, :need) }
+
 fn fact_gate(task: Task, fact: FactId, use: Use) -> Gate {
   1 + task.events.size + fact * Use.all.size + Int(use)
 }
@@ -41,12 +45,18 @@ pub fn Gates.new(task: Task) -> Gates {
 
   gate_count = 1 + task.events.size + task.fact_count * Use.all.size
   var appointments = List.filled(gate_count, List<Tick>())
+  var waiters = List.filled(gate_count, List<EventId>())
   for id, event in task.events {
-    :outside(tick) = event.kind else continue
-    for gate in waits[id] { appointments[gate].push(tick) }
+    for gate in waits[id] {
+      if event.kind is :outside(tick) {
+        appointments[gate].push(tick)
+      } else {
+        waiters[gate].push(id)
+      }
+    }
   }
 
-  Gates { waits, delays, appointments }
+  Gates { waits, delays, waiters, appointments }
 }
 
 // Returns the last tick for a job's event, given the first outside event that comes after it in the

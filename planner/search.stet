@@ -53,6 +53,8 @@ fn State.is_goal(self, task: Task) -> Bool {
 }
 
 fn Search.expand(edit self, take state: State) {
+  if state.timing.look_ahead(@task, @gates, state.situation) is none { return }
+
   from = @states.size
   for event in 0..@task.events.size {
     if state.situation.allows(@task, event) { @frontier.push_back(Move { from, event }) }
@@ -80,7 +82,8 @@ fn Search.follow(self, move: Move) -> State? {
 // It isn't enough that the facts match, since this route to them may leave more time.
 fn Search.has_seen_better(self, state: State) -> Bool {
   rivals = @by_situation.get(state.situation.key()) else return false
-  rivals.any(rival => @states[rival].timing.is_as_loose_as(state.timing))
+  is_outside_over = state.situation.next_outside == @task.events.size
+  rivals.any(rival => @states[rival].timing.is_as_loose_as(state.timing, is_outside_over))
 }
 
 fn Search.sequence_to(self, state: State) -> List<EventId> {

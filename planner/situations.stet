@@ -20,14 +20,23 @@ pub fn Situation.key(self) -> SituationKey { (copy @facts.key(), @running, @next
 
 // Whether the event can come next.
 pub fn Situation.allows(self, task: Task, id: EventId) -> Bool {
-  event = task.events[id]
-  is_in_turn = match event.kind {
+  id <= @next_outside
+    and @count_missing(task, id) == 0
+    and @running.all(job => not interrupts(task, id, job))
+}
+
+// Counts the facts that the event lacks, and one more if it isn't its turn.
+pub fn Situation.count_missing(self, task: Task, id: EventId) -> Size {
+  task.events[id].needs.count(fact => not @facts.has(fact)) + Int(not @is_turn_of(task, id))
+}
+
+// A job's starts and ends take turns, and an outside event only has one.
+pub fn Situation.is_turn_of(self, task: Task, id: EventId) -> Bool {
+  match task.events[id].kind {
     :start(job) => not @running.has(job)
     :end(job) => @running.has(job)
-    :outside(_) => id == @next_outside
+    :outside(_) => id >= @next_outside
   }
-
-  is_in_turn and @has_all(event.needs) and @running.all(job => not interrupts(task, id, job))
 }
 
 pub fn Situation.apply(edit self, task: Task, id: EventId) {
@@ -42,9 +51,9 @@ pub fn Situation.apply(edit self, task: Task, id: EventId) {
   }
 }
 
-pub fn Situation.is_goal(self, task: Task) -> Bool { @running.is_empty() and @has_all(task.goal) }
-
-fn Situation.has_all(self, facts: [FactId]) -> Bool { facts.all(fact => @facts.has(fact)) }
+pub fn Situation.is_goal(self, task: Task) -> Bool {
+  @running.is_empty() and task.goal.all(fact => @facts.has(fact))
+}
 
 // A job's own end may use up a fact that the job needs throughout.
 fn interrupts(task: Task, id: EventId, job: JobId) -> Bool {

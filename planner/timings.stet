@@ -5,8 +5,10 @@
 // the whole temporal network, we only keep the longest paths from tick 0 and from each of those
 // starts.
 
+import ./forecasts { Forecast }
 import ./gating { Delay, Gate, Gates }
 import ./numbering { EventId, JobId, Task, end_of }
+import ./situations { Situation }
 
 // A point in time, and what has to come after it.
 pub type Anchor {
@@ -45,14 +47,41 @@ pub fn Timing.after(self, task: Task, gates: Gates, id: EventId, next_outside: E
   next
 }
 
+// Forgets the gates that can no longer hold anything up, so that timings differ only where it
+// matters. Returns the forecast from tick 0, or none if a running job can't end.
+pub fn Timing.look_ahead(edit self, task: Task, gates: Gates, situation: Situation) -> Forecast? {
+  forecast = Forecast.new(task, gates, situation, :tick_zero, @origin.lags)
+  @origin.forget_idle_gates(gates, forecast)
+
+  for job, edit start in @starts {
+    duration = task.jobs[job].duration
+    end_tick = try forecast.time_of(task, end_of(job))
+    if end_tick > start.latest + duration { return none }
+
+    from_start = Forecast.new(task, gates, situation, :running_start, start.lags)
+    end_lag = try from_start.time_of(task, end_of(job))
+    if end_lag > duration { return none }
+    start.forget_idle_gates(gates, from_start)
+  }
+
+  forecast
+}
+
 // The first tick by which everything in the sequence can be over.
 pub fn Timing.finish(self) -> Int { @origin.opening([gating.finish_gate]) else 0 }
 
-// Whether all that can follow `other` can follow this too. The same jobs have to be running in
-// both.
-pub fn Timing.is_as_loose_as(self, other: Timing) -> Bool {
-  @origin.is_as_loose_as(other.origin)
-    and @starts.all((job, start) => start.is_as_loose_as(other.starts[job]))
+// Whether every way to finish `other` can finish this too, perhaps earlier. The two have to be in
+// the same situation.
+pub fn Timing.is_as_loose_as(self, other: Timing, is_outside_over: Bool) -> Bool {
+  if not @origin.opens_as_soon_as(other.origin) { return false }
+
+  @starts.all((job, start) => {
+    theirs = other.starts[job]
+    start.opens_as_soon_as(theirs)
+      and (start.latest >= theirs.latest
+        or (is_outside_over
+          and @origin.leaves_as_much_room(start.latest, other.origin, theirs.latest)))
+  })
 }
 
 fn Timing.start(edit self, gates: Gates, job: JobId, latest: Int) {
@@ -129,7 +158,18 @@ fn Anchor.delay(edit self, gate: Gate, lag: Int) {
   known = max(known, lag)
 }
 
-fn Anchor.is_as_loose_as(self, other: Anchor) -> Bool {
-  @latest >= other.latest
-    and @lags.all((gate, lag) => other.lags.get(gate) is some(theirs) and lag <= theirs)
+fn Anchor.forget_idle_gates(edit self, gates: Gates, forecast: Forecast) {
+  @lags =
+    @lags.filter((gate, lag) => gate == gating.finish_gate or forecast.is_held_by(gates, gate, lag))
+}
+
+fn Anchor.opens_as_soon_as(self, other: Anchor) -> Bool {
+  @lags.all((gate, lag) => other.lags.get(gate) is some(theirs) and lag <= theirs)
+}
+
+// Once the outside events are over, the rest of a plan can slide earlier as a whole. So a start's
+// limit only matters in relation to the gates that open after it. Without this, jobs that keep each
+// other going would lead to new states forever, each with a later limit than the last.
+fn Anchor.leaves_as_much_room(self, limit: Int, other: Anchor, other_limit: Int) -> Bool {
+  @lags.all((gate, tick) => tick - limit <= max(0, other.lags[gate] - other_limit))
 }

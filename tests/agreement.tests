@@ -8,6 +8,14 @@ const worlds_per_seed = 10
 
 test "a plan is found just when there is one, even for the tightest deadline" (seed: u64) {
   set_time_limit(120s)
+  compare_planners(seed)
+}
+
+test "the search ends, though two jobs could keep each other going forever" {
+  compare_planners(4566000790163578833)
+}
+
+fn compare_planners(seed: u64) {
   var rng = random.new(seed)
   for _ in 0..worlds_per_seed {
     world = random_world(edit rng)
