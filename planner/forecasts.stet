@@ -15,8 +15,6 @@ pub type Forecast {
   times: List<Int>,
   // For each event, how many of the facts and events that it needs can't be had.
   missing: List<Size>,
-  // For each fact that doesn't hold now, the first event that could add it.
-  pub readonly providers: List<EventId?>,
 }
 
 // `lags` says how soon after the base each gate opens.
@@ -34,7 +32,6 @@ pub fn Forecast.new(
       unbound
     }),
     missing: List.filled_by(task.events.size, id => situation.count_missing(task, id)),
-    providers: List.filled(task.fact_count, none),
   }
 
   for gate, lag in lags {
@@ -61,14 +58,13 @@ fn is_sooner(a: Due, b: Due) -> Bool { (a.time, a.event) < (b.time, b.event) }
 
 // Plays each event once, in order of time, as in Dijkstra's algorithm.
 fn Forecast.play(edit self, task: Task, gates: Gates, situation: Situation) {
-  var queue = Heap<Due>()
+  var queue = Heap<Due>(), reached = copy situation.facts
   for id in 0..task.events.size { @offer(task, id, edit queue) }
 
   while queue.pop(is_sooner) is some(due) {
     event = task.events[due.event]
     for fact in event.adds {
-      if situation.facts.has(fact) or @providers[fact] is not none { continue }
-      @providers[fact] = due.event
+      if not reached.add(fact) { continue }
       for id in gates.waiters[gating.need_gate(task, fact)] {
         @supply(id, due.time, 1)
         @offer(task, id, edit queue)

@@ -66,6 +66,15 @@ pub fn start_of(job: JobId) -> EventId { 2 * job }
 
 pub fn end_of(job: JobId) -> EventId { 2 * job + 1 }
 
+// Returns the other end of the same job.
+pub fn Task.partner_of(self, id: EventId) -> EventId? {
+  match @events[id].kind {
+    :start(job) => end_of(job)
+    :end(job) => start_of(job)
+    :outside(_) => none
+  }
+}
+
 pub fn Task.first_outside(self) -> EventId { 2 * @jobs.size }
 
 // Returns none if the id isn't an outside event's, as when it's past the last of them.

@@ -1,5 +1,7 @@
 // Searches over starts, ends and outside events for a sequence that reaches the goal in time.
 
+import ./estimates
+import ./frontiers { Frontier, Move, Rank }
 import ./gating { Gates }
 import ./numbering { EventId, Task }
 import ./situations { Situation, SituationKey }
@@ -19,9 +21,6 @@ NoPlan is Shown {
   }
 }
 
-// An event that could follow the state with this number.
-data Move { from: Size, event: EventId }
-
 data State { situation: Situation, timing: Timing, arrival: Move? }
 
 type Search {
@@ -29,7 +28,7 @@ type Search {
   gates: Gates,
   states: List<State> = [],
   by_situation: Map<SituationKey, List<Size>> = Map(),
-  frontier: Deque<Move> = Deque(),
+  frontier: Frontier = Frontier.new(),
 }
 
 pub fn find_sequence(task: Task, max_states: Size?) -> List<EventId> fails NoPlan {
@@ -52,12 +51,29 @@ fn State.is_goal(self, task: Task) -> Bool {
   @timing.finish() < pending
 }
 
+// Keeps the state and queues its moves, unless it's a dead end.
 fn Search.expand(edit self, take state: State) {
-  if state.timing.look_ahead(@task, @gates, state.situation) is none { return }
+  forecast = state.timing.look_ahead(@task, @gates, state.situation) else return
+  estimate =
+    estimates.estimate(@task, @gates, state.situation, forecast, state.timing.finish()) else return
 
   from = @states.size
-  for event in 0..@task.events.size {
-    if state.situation.allows(@task, event) { @frontier.push_back(Move { from, event }) }
+  is_familiar = not @frontier.note_progress(state.situation, estimate.work)
+  for id, event in @task.events {
+    if not state.situation.allows(@task, id) { continue }
+    time = forecast.time_of(@task, id) else continue
+    rank = Rank {
+      is_familiar,
+      work: estimate.work,
+      finish: estimate.finish,
+      opens_more: event.kind is not :end(_),
+      time,
+      expiry: @task.expiries[id],
+      outside_left: @task.events.size - state.situation.next_outside,
+    }
+
+    is_promising = estimate.events.has(id) or event.kind is :outside(_)
+    @frontier.push(Move { from, event: id }, rank, is_promising)
   }
 
   @by_situation.get_or_insert(state.situation.key(), []).push(from)
@@ -66,7 +82,7 @@ fn Search.expand(edit self, take state: State) {
 
 fn Search.next_state(edit self) -> State? {
   loop {
-    move = try @frontier.pop_front()
+    move = try @frontier.pop()
     if @follow(move) is some(state) and not @has_seen_better(state) { return state }
   }
 }

@@ -1,0 +1,101 @@
+// Families of problems that can be made any size.
+
+import overlap { Action, Endpoint, Fact, Length, OutsideEvent, Problem }
+import random
+
+// An action that has a resource to itself, and ends by adding "NAME done".
+fn job(name: Str, duration: Length, resource: Str, take throughout: List<Fact> = []) -> Action {
+  Action {
+    name,
+    duration,
+    at_start: Endpoint { needs: [resource], removes: [resource] },
+    throughout,
+    at_end: Endpoint { adds: [resource, "{name} done"] },
+  }
+}
+
+fn numbered(noun: Str, count: Size) -> List<Fact> { List.filled_by(count, i => "{noun} {i}") }
+
+fn all_done(actions: [Action]) -> List<Fact> { actions.map(action => "{action.name} done") }
+
+// Fuses are mended one at a time by the light of a match, which lasts for two of them.
+pub fn cellar(matches: Size, fuses: Size) -> Problem {
+  mends = numbered("mend", fuses).map(name => job(name, 3, "hands", ["light"]))
+  burns = numbered("match", matches).map(name => Action {
+    name: "burn {name}",
+    duration: 10,
+    at_start: Endpoint { needs: [name, "dark"], adds: ["light"], removes: [name, "dark"] },
+    at_end: Endpoint { adds: ["dark"], removes: ["light"] },
+  })
+
+  initial = numbered("match", matches) + ["hands", "dark"]
+  Problem { initial, actions: burns + mends, goal: all_done(mends) }
+}
+
+// Each part visits every machine, in an order of its own.
+pub fn job_shop(parts: Size, machines: Size) -> Problem {
+  var rng = random.new(1), actions = List<Action>()
+  for part in numbered("part", parts) {
+    var route = numbered("machine", machines), previous = List<Fact>()
+    rng.shuffle(edit route)
+    for machine in route {
+      actions.push(job("{part} on {machine}", rng.between(1, 99), machine, previous))
+      previous = ["{part} on {machine} done"]
+    }
+  }
+
+  Problem { initial: numbered("machine", machines), actions, goal: all_done(actions) }
+}
+
+// A crew can do three jobs in a day's shift, and has no day to spare.
+pub fn shifts(days: Size) -> Problem {
+  actions = numbered("job", 3 * days).map(name => job(name, 150, "crew", ["on shift"]))
+  var outside_events = List<OutsideEvent>()
+  for day in 0..days {
+    outside_events.push(OutsideEvent { at: 1440 * day + 540, adds: ["on shift"] })
+    outside_events.push(OutsideEvent { at: 1440 * day + 1020, removes: ["on shift"] })
+  }
+
+  Problem { initial: ["crew"], actions, outside_events, goal: all_done(actions) }
+}
+
+// Each order is due at a different tick, and they only fit if the last is done first.
+pub fn due_dates(orders: Size) -> Problem {
+  initial = numbered("order", orders)
+  actions = initial.map(order => job("fill {order}", 9, "bench", [order]))
+  outside_events =
+    List.filled_by(orders, i => OutsideEvent { at: 10 * (orders - i), removes: [initial[i]] })
+  Problem { initial: initial + ["bench"], actions, outside_events, goal: all_done(actions) }
+}
+
+// Vans drive around a ring of towns, and have to stand still to load or unload a parcel.
+pub fn deliveries(vans: Size, towns: Size, parcels: Size) -> Problem {
+  var rng = random.new(1), problem = Problem { goal: [] }
+  for parcel in numbered("parcel", parcels) {
+    problem.initial.push("{parcel} at {rng.below(towns)}")
+    problem.goal.push("{parcel} at {rng.below(towns)}")
+  }
+
+  for van in numbered("van", vans) {
+    problem.initial.push("{van} at {rng.below(towns)}")
+    for town in 0..towns {
+      here = "{van} at {town}"
+      problem.actions.append(both_ways(here, "{van} at {(town + 1) % towns}", 20, []))
+      for parcel in numbered("parcel", parcels) {
+        problem.actions.append(both_ways("{parcel} at {town}", "{parcel} in {van}", 2, [here]))
+      }
+    }
+  }
+
+  problem
+}
+
+fn both_ways(a: Str, b: Str, duration: Length, throughout: List<Fact>) -> List<Action> {
+  [(a, b), (b, a)].map(((from, to)) => Action {
+    name: "{from} to {to}",
+    duration,
+    at_start: Endpoint { needs: [from], removes: [from] },
+    throughout,
+    at_end: Endpoint { adds: [to] },
+  })
+}

@@ -1,0 +1,36 @@
+// Problems that are far too large to search blindly. Each limit is a few times what it takes.
+
+import overlap { Problem }
+import ../bench/workloads { cellar, deliveries, due_dates, job_shop, shifts }
+import ./samples { job }
+
+test "every match is used to the full" {
+  expect overlap.find_plan(cellar(10, 20), max_states: 300).steps.size == 30
+  expect overlap.find_plan(cellar(2, 5)) fails :impossible
+}
+
+test "machines work side by side" {
+  problem = job_shop(8, 8)
+  plan = overlap.find_plan(problem, max_states: 500)
+  expect plan.steps.size == 64
+  expect 3 * plan.finish < problem.actions.sum(action => Int(action.duration))
+}
+
+test "no shift is wasted" {
+  expect overlap.find_plan(shifts(10), max_states: 400).steps.size == 30
+}
+
+test "the most urgent order is filled first" {
+  expect overlap.find_plan(due_dates(30), max_states: 400).steps[0].action == "fill order 29"
+}
+
+test "parcels are delivered" {
+  expect overlap.find_plan(deliveries(2, 6, 6), max_states: 500) succeeds
+}
+
+test "a hundred jobs meet a deadline that leaves time for one" {
+  actions = List.filled_by(100, i => job("job {i}", 10))
+  problem = Problem { actions, goal: actions.map(action => "{action.name} done"), deadline: 10 }
+  expect overlap.find_plan(problem, max_states: 500).finish == 10
+  expect overlap.find_plan(Problem { ..problem, deadline: 9 }, max_states: 1) fails :impossible
+}
