@@ -1,5 +1,6 @@
 // Searches over starts, ends and outside events for a sequence that reaches the goal in time.
 
+import random { Rng }
 import ./estimates
 import ./frontiers { Frontier, Move, Rank }
 import ./gating { Gates }
@@ -25,22 +26,56 @@ data State { situation: Situation, timing: Timing, arrival: Move? }
 
 type Search {
   task: read Task,
-  gates: Gates,
+  gates: read Gates,
+  // For each event, some ticks that are added to its time when its moves are ranked.
+  handicaps: List<Int>,
+  // The first state, until it has been visited.
+  root: State?,
   states: List<State> = [],
   by_situation: Map<SituationKey, List<Size>> = Map(),
   frontier: Frontier = Frontier.new(),
 }
 
+data Budget { limit: Size?, spent: Size = 0 }
+
+// One search runs to the end, so it finds a sequence if there is one. But under a tight deadline,
+// it can take very long to undo an early mistake. So it takes turns with short searches, which
+// start afresh and try the moves in another order.
 pub fn find_sequence(task: Task, max_states: Size?) -> List<EventId> fails NoPlan {
-  var search = Search { task, gates: Gates.new(task) }
-  var state = State { situation: Situation.new(task), timing: Timing.new(), arrival: none }
-  while not state.is_goal(task) {
-    if search.states.size == max_states { fail :gave_up(search.states.size) }
-    search.expand(state)
-    state = search.next_state() else fail :impossible
+  gates = Gates.new(task)
+  var budget = Budget { limit: max_states }, rng = random.new(0)
+  var thorough = Search.new(task, gates, List.filled(task.events.size, 0))
+  loop {
+    if thorough.take_turn(edit budget) is some(sequence) { return sequence }
+
+    var probe = Search.new(task, gates, random_handicaps(task, edit rng))
+    if probe.take_turn(edit budget) is some(sequence) { return sequence }
+  }
+}
+
+// A job's duration gives them a scale that suits the problem.
+fn random_handicaps(task: Task, edit rng: Rng) -> List<Int> {
+  spread = rng.choice(task.jobs)?.duration else 1
+  List.filled_by(task.events.size, _ => rng.below(spread))
+}
+
+fn Search.new(task: Task, gates: Gates, take handicaps: List<Int>) -> Search {
+  root = State { situation: Situation.new(task), timing: Timing.new(), arrival: none }
+  Search { task, gates, handicaps, root }
+}
+
+// Returns none if the turn ends first. It's long enough to play each event and make as many
+// mistakes.
+fn Search.take_turn(edit self, edit budget: Budget) -> List<EventId>? fails NoPlan {
+  for _ in 0..=2 * @task.events.size {
+    state = (@root.take() else @next_state()) else fail :impossible
+    if state.is_goal(@task) { return @sequence_to(state) }
+    if budget.spent == budget.limit { fail :gave_up(budget.spent) }
+    budget.spent += 1
+    @expand(state)
   }
 
-  search.sequence_to(state)
+  none
 }
 
 // An outside event that's due by the finish could still undo the goal, so it has to be played
@@ -67,7 +102,7 @@ fn Search.expand(edit self, take state: State) {
       work: estimate.work,
       finish: estimate.finish,
       opens_more: event.kind is not :end(_),
-      time,
+      time: time + @handicaps[id],
       expiry: @task.expiries[id],
       outside_left: @task.events.size - state.situation.next_outside,
     }

@@ -16,6 +16,12 @@ test "machines work side by side" {
   expect 3 * plan.finish < problem.actions.sum(action => Int(action.duration))
 }
 
+test "a deadline that the first schedule misses is still met" {
+  problem = job_shop(10, 10)
+  expect overlap.find_plan(problem).finish > 1000
+  expect overlap.find_plan(Problem { ..problem, deadline: 1000 }, max_states: 5000) succeeds
+}
+
 test "no shift is wasted" {
   expect overlap.find_plan(shifts(10), max_states: 400).steps.size == 30
 }
