@@ -133,8 +133,8 @@ fn Search.follow(self, move: Move) -> State? {
 // It isn't enough that the facts match, since this route to them may leave more time.
 fn Search.has_seen_better(self, state: State) -> Bool {
   rivals = @by_situation.get(state.situation.key()) else return false
-  is_outside_over = state.situation.next_outside == @task.events.size
-  rivals.any(rival => @states[rival].timing.is_as_loose_as(state.timing, is_outside_over))
+  pending = @task.outside_tick(state.situation.next_outside)
+  rivals.any(rival => @states[rival].timing.is_as_loose_as(state.timing, pending))
 }
 
 fn Search.sequence_to(self, state: State) -> List<EventId> {

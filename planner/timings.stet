@@ -4,7 +4,11 @@
 // along, with all that depends on it. That's the only way for the future to move the past. So of
 // the whole temporal network, we only keep the longest paths from tick 0 and from each of those
 // starts.
+//
+// Every plan has a sorted sequence, in which no event is earlier than those before it. So a
+// shortcut loses no plan as long as it keeps the sorted sequences.
 
+import ../problems { Tick }
 import ./forecasts { Forecast }
 import ./gating { Delay, Gate, Gates }
 import ./numbering { EventId, JobId, Task, end_of }
@@ -70,17 +74,19 @@ pub fn Timing.look_ahead(edit self, task: Task, gates: Gates, situation: Situati
 // The first tick by which everything in the sequence can be over.
 pub fn Timing.finish(self) -> Int { @origin.opening([gating.finish_gate]) else 0 }
 
-// Whether every way to finish `other` can finish this too, perhaps earlier. The two have to be in
-// the same situation.
-pub fn Timing.is_as_loose_as(self, other: Timing, is_outside_over: Bool) -> Bool {
+// Whether this can stand in for `other`, which has to be in the same situation. `pending` is the
+// tick of the next outside event.
+pub fn Timing.is_as_loose_as(self, other: Timing, pending: Tick?) -> Bool {
   if not @origin.opens_as_soon_as(other.origin) { return false }
 
   @starts.all((job, start) => {
     theirs = other.starts[job]
-    start.opens_as_soon_as(theirs)
-      and (start.latest >= theirs.latest
-        or (is_outside_over
-          and @origin.leaves_as_much_room(start.latest, other.origin, theirs.latest)))
+    if not start.opens_as_soon_as(theirs) { return false }
+    if start.latest >= theirs.latest { return true }
+
+    // In a sorted sequence, a job that's running started no later than the next outside event.
+    if pending is some(tick) { return start.latest >= tick }
+    @origin.leaves_as_much_room(start.latest, other.origin, theirs.latest)
   })
 }
 
@@ -152,7 +158,7 @@ fn Anchor.limit(edit self, latest: Int) {
 }
 
 // A negative lag is raised to 0, or else lags could shrink forever, and the search might never end.
-// That loses no plan, since each has a sequence in which no event is earlier than those before it.
+// In a sorted sequence, no later event is before this point anyway.
 fn Anchor.delay(edit self, gate: Gate, lag: Int) {
   edit known = @lags.get_or_insert(gate, 0)
   known = max(known, lag)

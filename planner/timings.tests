@@ -53,6 +53,6 @@ test "the order of unrelated events doesn't matter, but extra work does" {
   [one, other, longer] = ["+a -a +b -b", "+b +a -b -a", "+a -a +b -b +a -a"].filter_map(
     sequence => timing_of(problem, sequence)
   ) else panic("all three are possible")
-  expect one.is_as_loose_as(other, true) and other.is_as_loose_as(one, true)
-  expect one.is_as_loose_as(longer, true) and not longer.is_as_loose_as(one, true)
+  expect one.is_as_loose_as(other, none) and other.is_as_loose_as(one, none)
+  expect one.is_as_loose_as(longer, none) and not longer.is_as_loose_as(one, none)
 }

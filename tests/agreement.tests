@@ -12,7 +12,8 @@ test "a plan is found just when there is one, even for the tightest deadline" (s
 }
 
 test "the search ends, though two jobs could keep each other going forever" {
-  compare_planners(4566000790163578833)
+  compare_planners(4566000790163578833)  // They do so after the last outside event.
+  compare_planners(2890043694865410094)  // They do so while one is still to be played.
 }
 
 fn compare_planners(seed: u64) {
