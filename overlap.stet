@@ -5,6 +5,7 @@ pub module
 import ./planner/numbering { Task }
 import ./planner/scheduling { Schedule }
 import ./planner/search
+import ./planner/trimming
 import ./plans
 import ./problems
 import ./replaying
@@ -35,7 +36,8 @@ pub fn find_plan(problem: Problem, max_states: Size? = none) -> Plan fails Inval
 
   problems.validate(problem)
   task = Task.new(problem)
-  schedule = Schedule.new(task, search.find_sequence(task, max_states))
+  sequence = search.find_sequence(task, max_states)
+  schedule = Schedule.new(task, trimming.trim(task, sequence))
 
   var plan = Plan { steps: [], finish: 0 }
   for run, start in schedule.earliest_starts() {
