@@ -33,21 +33,28 @@ pub type NoPlan = search.NoPlan
 // problem can take exponential time and memory, and `max_states` says when to give up.
 pub fn find_plan(problem: Problem, max_states: Size? = none) -> Plan fails InvalidProblem | NoPlan {
   claim if succeeds { replaying.solves(problem, result.runs(), result.finish) }
+  claim if succeeds {
+    any late: Tick { replaying.solves(problem, result.runs(max_tick), late) }
+  }
 
   problems.validate(problem)
   task = Task.new(problem)
   sequence = search.find_sequence(task, max_states)
   schedule = Schedule.new(task, trimming.trim(task, sequence))
+  finish = finish_of_own(problem, schedule.earliest_runs(task))
 
-  var plan = Plan { steps: [], finish: 0 }
-  for run, start in schedule.earliest_starts() {
-    job = task.jobs[schedule.jobs[run]]
-    plan.steps.push(Step { action: job.name, start, end: start + job.duration })
-  }
+  var plan = Plan { steps: schedule.steps(task, problem.horizon(finish)), finish }
 
-  plan.steps.sort_by(step => step.start)
-  plan.finish = replaying.replay(problem, plan.runs()) catch _ { panic("the planner broke a rule") }
+  // What the caller gets is replayed, both on time and with all its slack used up.
+  plan.finish = finish_of_own(problem, plan.runs())
+  _ = finish_of_own(problem, plan.runs(delay: max_tick))
   plan
+}
+
+fn finish_of_own(problem: Problem, runs: [Run]) -> Tick {
+  replay(problem, runs) catch _ {
+    panic("the planner broke a rule, which is a bug in this package")
+  }
 }
 
 // Checks a plan that you wrote or changed, whose runs may be in any order. Returns the first tick

@@ -55,14 +55,26 @@ InvalidProblem is Shown {
 }
 
 // A fact that's needed throughout is needed at the start too, unless the start provides it.
-pub fn Action.start_needs(self) -> List<Fact> {
+internal fn Action.start_needs(self) -> List<Fact> {
   @at_start.needs + @throughout.filter(fact => not @at_start.adds.has(fact))
 }
 
-pub fn Action.end_needs(self) -> List<Fact> { @at_end.needs + @throughout }
+internal fn Action.end_needs(self) -> List<Fact> { @at_end.needs + @throughout }
 
 // The last tick that a plan may use.
-pub fn Problem.last_tick(self) -> Tick { @deadline else max_tick }
+internal fn Problem.last_tick(self) -> Tick { @deadline else max_tick }
+
+// The last tick that a plan's finish may slip to. With no deadline, it may not slip at all.
+internal fn Problem.horizon(self, finish: Tick) -> Tick {
+  var horizon = @deadline else finish
+  for event in @outside_events {
+    if finish < event.at <= horizon and event.removes.any(fact => @goal.has(fact)) {
+      horizon = event.at - 1
+    }
+  }
+
+  horizon
+}
 
 pub fn validate(problem: Problem) fails InvalidProblem {
   var names = Set<Text>()

@@ -49,3 +49,39 @@ pub spec fn is_lower_bound(times: [Int], floors: [Int], links: [Link]) -> Bool {
     if is_no_later(floors, others) and respects(others, links) { is_no_later(times, others) }
   }
 }
+
+// Returns the latest times that respect the links and are no later than their ceilings, or none if
+// the links contradict each other.
+pub fn latest(ceilings: [Int], links: [Link]) -> List<Int>? {
+  claim if result is some(times) { is_no_later(times, ceilings) and respects(times, links) }
+
+  // With time running backward, the latest are the earliest.
+  mirrored = links.reversed().map(link => Link { from: link.to, to: link.from, lag: link.lag })
+  backward = try earliest(ceilings.map(time => -time), mirrored)
+  backward.map(time => -time)
+}
+
+// Returns how much later each time can be, while all the others stay where they are.
+pub fn free_slacks(times: [Int], ceilings: [Int], links: [Link]) -> List<Int> {
+  claim result.size == times.size and every i, slack in result { times[i] + slack <= ceilings[i] }
+  claim every link in links {
+    times[link.from] + result[link.from] + link.lag <= times[link.to]
+  }
+
+  var slacks = List.filled_by(times.size, i => ceilings[i] - times[i])
+  for link in links {
+    slacks[link.from] = min(slacks[link.from], times[link.to] - times[link.from] - link.lag)
+  }
+
+  slacks
+}
+
+// Every time can slip by the same delay, as long as each stops at its latest.
+pub proof fn slipping_respects_links(early: [Int], late: [Int], links: [Link], delay: Size) {
+  require respects(early, links), respects(late, links)
+
+  claim every link in links {
+    min(early[link.from] + delay, late[link.from]) + link.lag
+      <= min(early[link.to] + delay, late[link.to])
+  }
+}

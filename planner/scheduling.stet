@@ -1,12 +1,14 @@
 // Gives times to a sequence of events. Only those that interfere are kept in their order.
 
+import ../plans { Step }
 import ../problems { Tick }
+import ../replaying { Run }
 import ./network { Link }
 import ./numbering { Event, EventId, JobId, Task }
 
 // The constraints on each run's start. A run's number is its position in the first three lists.
 pub type Schedule {
-  pub readonly jobs: List<JobId> = [],
+  jobs: List<JobId> = [],
   floors: List<Int> = [],
   ceilings: List<Int> = [],
   links: List<Link> = [],
@@ -36,7 +38,38 @@ pub fn Schedule.new(task: Task, sequence: [EventId]) -> Schedule {
   schedule
 }
 
-pub fn Schedule.earliest_starts(self) -> List<Int> {
+pub fn Schedule.earliest_runs(self, task: Task) -> List<Run> {
+  starts = @earliest_starts()
+  List.filled_by(starts.size, run => Run { action: task.jobs[@jobs[run]].name, start: starts[run] })
+}
+
+// Returns each run at its earliest, with the slack that it has if all must end by the horizon.
+pub fn Schedule.steps(self, task: Task, horizon: Tick) -> List<Step> {
+  starts = @earliest_starts()
+  ceilings = List.filled_by(
+    starts.size,
+    run => min(@ceilings[run], horizon - task.jobs[@jobs[run]].duration),
+  )
+  latest = network.latest(ceilings, @links) else panic("the earliest starts respect the links")
+  free_slacks = network.free_slacks(starts, ceilings, @links)
+
+  var steps = List<Step>()
+  for run, start in starts {
+    job = task.jobs[@jobs[run]]
+    steps.push(Step {
+      action: job.name,
+      start,
+      end: start + job.duration,
+      free_slack: free_slacks[run],
+      total_slack: latest[run] - start,
+    })
+  }
+
+  steps.sort_by(step => step.start)
+  steps
+}
+
+fn Schedule.earliest_starts(self) -> List<Int> {
   network.earliest(@floors, @links)
     else panic("the search only returns sequences that can be timed")
 }
