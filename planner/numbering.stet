@@ -59,7 +59,9 @@ pub fn Task.new(problem: Problem) -> Task {
   goal = number(edit ids, problem.goal)
   last_tick = problem.last_tick()
   expiries = find_expiries(jobs, events, ids.size, last_tick)
-  Task { fact_count: ids.size, initial, jobs, events, expiries, goal, last_tick }
+  var task = Task { fact_count: ids.size, initial, jobs, events, expiries, goal, last_tick }
+  task.rule_out_overlong_jobs()
+  task
 }
 
 pub fn start_of(job: JobId) -> EventId { 2 * job }
@@ -145,4 +147,30 @@ fn find_expiries(jobs: [Job], events: [Event], fact_count: Size, last_tick: Tick
   }
 
   expiries
+}
+
+// A job can't run if it outlasts every job that could hold a fact for it. That's an easy mistake to
+// make, and the search would only find it out by trying everything else.
+fn Task.rule_out_overlong_jobs(edit self) {
+  var longest_holds =
+    List.filled_by(@fact_count, fact => if @initial.has(fact) { Int.max_value() } else { 0 })
+  for event in @events {
+    for fact in event.adds {
+      hold = match event.kind {
+        :start(job) if @events[end_of(job)].removes.has(fact) => Int(@jobs[job].duration)
+        else => Int.max_value()
+      }
+
+      longest_holds[fact] = max(longest_holds[fact], hold)
+    }
+  }
+
+  for id, job in @jobs {
+    for fact in job.throughout {
+      // The hold has to start a tick sooner, and end a tick later.
+      if @events[start_of(id)].needs.has(fact) and longest_holds[fact] < job.duration + 2 {
+        @expiries[start_of(id)] = -1
+      }
+    }
+  }
 }

@@ -2,7 +2,7 @@
 
 import overlap { Problem }
 import ../bench/workloads { cellar, deliveries, due_dates, job_shop, shifts }
-import ./samples { job }
+import ./samples { holder, job }
 
 test "every match is used to the full" {
   expect overlap.find_plan(cellar(10, 20), max_states: 300).steps.size == 30
@@ -39,4 +39,13 @@ test "a hundred jobs meet a deadline that leaves time for one" {
   problem = Problem { actions, goal: actions.map(action => "{action.name} done"), deadline: 10 }
   expect overlap.find_plan(problem, max_states: 500).finish == 10
   expect overlap.find_plan(Problem { ..problem, deadline: 9 }, max_states: 1) fails :impossible
+}
+
+test "one pour among many that's too long for any hold is noticed at once" {
+  pours = List.filled_by(20, i => job("pour {i}", i + 1, ["open"]))
+  goal = pours.map(pour => "{pour.name} done")
+  roomy = Problem { actions: pours + [holder("hold", 22, "open")], goal }
+  cramped = Problem { actions: pours + [holder("hold", 21, "open")], goal }
+  expect overlap.find_plan(roomy, max_states: 300).finish == 22
+  expect overlap.find_plan(cramped, max_states: 1) fails :impossible
 }
