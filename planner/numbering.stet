@@ -3,6 +3,8 @@
 import bitset { BitSet }
 import ../problems { Action, Fact, Length, OutsideEvent, Problem, Tick }
 
+pub const far_future = problems.max_tick / 2
+
 pub type FactId = Size
 pub type JobId = Size
 pub type EventId = Size
@@ -75,6 +77,14 @@ pub fn Task.partner_of(self, id: EventId) -> EventId? {
     :end(job) => start_of(job)
     :outside(_) => none
   }
+}
+
+// Whether no sequence that fits in memory could get as far as `far_future`. With these sizes it
+// would take over 2^32 jobs, one after another.
+pub fn Task.is_open_ended(self) -> Bool {
+  @last_tick == problems.max_tick
+    and @jobs.all(job => job.duration < 1 << 25)
+    and not @events.any(event => event.kind is :outside(tick) and tick > far_future / 2)
 }
 
 pub fn Task.first_outside(self) -> EventId { 2 * @jobs.size }

@@ -27,6 +27,7 @@ data State { situation: Situation, timing: Timing, arrival: Move? }
 type Search {
   task: read Task,
   gates: read Gates,
+  is_open_ended: Bool,
   // For each event, some ticks that are added to its time when its moves are ranked.
   handicaps: List<Int>,
   // The first state, until it has been visited.
@@ -61,7 +62,7 @@ fn random_handicaps(task: Task, edit rng: Rng) -> List<Int> {
 
 fn Search.new(task: Task, gates: Gates, take handicaps: List<Int>) -> Search {
   root = State { situation: Situation.new(task), timing: Timing.new(), arrival: none }
-  Search { task, gates, handicaps, root }
+  Search { task, gates, is_open_ended: task.is_open_ended(), handicaps, root }
 }
 
 // Returns none if the turn ends first. It's long enough to play each event and make as many
@@ -134,7 +135,12 @@ fn Search.follow(self, move: Move) -> State? {
 fn Search.has_seen_better(self, state: State) -> Bool {
   rivals = @by_situation.get(state.situation.key()) else return false
   pending = @task.outside_tick(state.situation.next_outside)
-  rivals.any(rival => @states[rival].timing.is_as_loose_as(state.timing, pending))
+  is_in_no_hurry = @is_open_ended and pending is none
+  rivals.any(rival => {
+    timing = @states[rival].timing
+    (is_in_no_hurry and timing.can_catch_up_with(state.timing))
+      or timing.is_as_loose_as(state.timing, pending)
+  })
 }
 
 fn Search.sequence_to(self, state: State) -> List<EventId> {

@@ -90,6 +90,15 @@ pub fn Timing.is_as_loose_as(self, other: Timing, pending: Tick?) -> Bool {
   })
 }
 
+// Whether this could stand in for `other` if the rest of the plan were free to happen any time
+// later.
+pub fn Timing.can_catch_up_with(self, other: Timing) -> Bool {
+  @starts.all(
+    (job, start) => start.latest >= numbering.far_future
+      and start.opens_as_soon_as(other.starts[job])
+  )
+}
+
 fn Timing.start(edit self, gates: Gates, job: JobId, latest: Int) {
   id = numbering.start_of(job)
   var start = Anchor { latest }

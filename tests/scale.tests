@@ -49,3 +49,9 @@ test "one pour among many that's too long for any hold is noticed at once" {
   expect overlap.find_plan(roomy, max_states: 300).finish == 22
   expect overlap.find_plan(cramped, max_states: 1) fails :impossible
 }
+
+test "with no deadline, a goal is ruled out without trying every timing" {
+  var problem = deliveries(2, 3, 2)
+  problem.goal.extend(["van 0 at 0", "van 0 at 1"])
+  expect overlap.find_plan(problem, max_states: 30_000) fails :impossible
+}
