@@ -71,10 +71,7 @@ pub fn replay(problem: Problem, runs: [Run]) -> Tick fails InvalidProblem | Flaw
 }
 
 fn spans_of(actions: [Action], runs: [Run]) -> List<Span> fails Flaw {
-  claim succeeds == every run in runs {
-    any action in actions { action.name == run.action }
-  }
-
+  claim succeeds == are_declared(runs, actions)
   claim if succeeds { stand_for(result, actions, runs) }
 
   var spans = List<Span>()
@@ -116,6 +113,7 @@ fn Span.end_event(self) -> Event {
 }
 
 fn timeline_of(problem: Problem, runs: [Run]) -> Timeline fails Flaw {
+  claim succeeds == are_declared(runs, problem.actions)
   claim if succeeds {
     stand_for(result.spans, problem.actions, runs) and result.follows(problem)
   }

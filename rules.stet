@@ -1,4 +1,4 @@
-// The rules of NOTES.md, stated for every tick. They're only used in proofs.
+// What makes a plan work, stated for every tick. These definitions are only used in proofs.
 
 part of replaying
 
@@ -8,6 +8,12 @@ pub spec fn solves(problem: Problem, runs: [Run], finish: Int) -> Bool {
     and timeline.is_lawful()
     and timeline.first_reaches(problem.goal, finish)
     and if problem.deadline is some(deadline) { finish <= deadline }
+}
+
+spec fn are_declared(runs: [Run], actions: [Action]) -> Bool {
+  every run in runs {
+    any action in actions { action.name == run.action }
+  }
 }
 
 spec fn stand_for(spans: [Span], actions: [Action], runs: [Run]) -> Bool {
@@ -34,7 +40,11 @@ spec fn Event.changes(self, at: Int, adds: [Fact], removes: [Fact]) -> Bool {
 spec fn Event.starts(self, span: Span) -> Bool {
   @changes(span.start, span.action.at_start.adds, span.action.at_start.removes)
     and (every fact in span.action.at_start.needs { @needs.has(fact) })
-    and every fact in span.action.throughout { @needs.has(fact) or @adds.has(fact) }
+    and (every fact in span.action.throughout { @needs.has(fact) or @adds.has(fact) })
+    and every fact in @needs {
+      span.action.at_start.needs.has(fact)
+        or (span.action.throughout.has(fact) and not @adds.has(fact))
+    }
 }
 
 spec fn Event.ends(self, span: Span) -> Bool {
