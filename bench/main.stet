@@ -6,7 +6,7 @@ import ./workloads { cellar, deliveries, due_dates, job_shop, shifts }
 fn time(title: Str, problem: Problem) {
   began = Clock.monotonic()
   outcome = {
-    plan = overlap.find_plan(problem, max_states: 20_000)
+    plan = overlap.find_plan(problem, max_states: 1_000_000)
     "{plan.steps.size} steps, done at {plan.finish}"
   } catch reason {
     "{reason}"
@@ -17,18 +17,13 @@ fn time(title: Str, problem: Problem) {
 }
 
 fn main() {
-  time("cellar", cellar(10, 20))
   time("cellar", cellar(100, 200))
   time("cellar, a match short", cellar(3, 7))
-  time("job shop", job_shop(10, 10))
-  time("job shop 1100", Problem { ..job_shop(10, 10), deadline: 1100 })
-  time("job shop 1000", Problem { ..job_shop(10, 10), deadline: 1000 })
+  time("cellar, a match short", cellar(4, 9))
   time("job shop", job_shop(50, 20))
+  time("job shop, in a hurry", Problem { ..job_shop(10, 10), deadline: 1000 })
   time("shifts", shifts(100))
   time("due dates", due_dates(300))
-  time("deliveries", deliveries(2, 6, 6))
   time("deliveries", deliveries(3, 10, 20))
-  time("deliveries", deliveries(4, 12, 20))
-  time("deliveries", deliveries(2, 16, 30))
   time("deliveries", deliveries(4, 12, 40))
 }

@@ -4,7 +4,8 @@ import overlap { Problem, Run }
 import random
 import ./model { random_world }
 
-const worlds_per_seed = 10
+// Only about one in twenty needs a plan of several steps.
+const worlds_per_seed = 60
 
 test "a plan is found just when there is one, even for the tightest deadline" (seed: u64) {
   set_time_limit(120s)

@@ -45,7 +45,7 @@ test "slack ends before an outside event undoes the goal" {
 test "the model accepts a plan that runs late within its slack" (seed: u64) {
   set_time_limit(120s)
   var rng = random.new(seed)
-  for _ in 0..10 {
+  for _ in 0..60 {
     world = random_world(edit rng)
     problem = world.problem()
     plan = overlap.find_plan(problem) catch :impossible { continue }
