@@ -13,3 +13,13 @@
 4. Every action that's started ends, and replaying the plan reaches the goal by its deadline.
 5. Running late within the slack that I was given never breaks the plan.
 6. I'm only told that there's no plan when there is none.
+
+## Other rules that a user would notice
+- Two events may make the same change at one tick. But adding a fact interferes with needing it, even if it already holds.
+- The initial facts hold before tick 0, so an action may use them at tick 0. The goal is tested after a tick's events, including tick 0's.
+- Outside events may be listed in any order, and may fall after the deadline.
+- Facts and action names match only if they're spelled exactly alike. A fact that's neither initial nor added by anything never holds, and isn't an error.
+- A plan may have no steps, if the goal already holds or outside events bring it about.
+- Steps are listed by their starts, and each is as early as it can be, given the order that was chosen for interfering events.
+- Slack keeps that order, so it doesn't reach into a later window. It also stops short of an outside event that would undo the goal.
+- The same problem always gets the same plan.

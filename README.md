@@ -1,2 +1,87 @@
 # overlap
-A Stet package that plans actions which take time and may have to overlap.
+A Stet package that plans actions which take time and may have to overlap, such as pouring while a valve is held open. You declare the actions, any outside events and a goal. It returns the actions to take, when to start them and the slack in each.
+
+Add it to your project with `stet add PATH_TO_THIS_FOLDER local/overlap`.
+
+```stet
+import local/overlap { Action, Endpoint, OutsideEvent, Problem }
+
+fn main() {
+  hold = Action {
+    name: "hold valve",
+    duration: 8,
+    at_start: Endpoint { adds: ["valve open"] },
+    at_end: Endpoint { removes: ["valve open"] },
+  }
+
+  pour = Action {
+    name: "pour",
+    duration: 5,
+    at_start: Endpoint { needs: ["tank empty"], removes: ["tank empty"] },
+    throughout: ["valve open", "water on"],
+    at_end: Endpoint { adds: ["tank full"] },
+  }
+
+  problem = Problem {
+    initial: ["tank empty"],
+    actions: [hold, pour],
+    outside_events: [OutsideEvent { at: 10, adds: ["water on"] }],
+    goal: ["tank full"],
+    deadline: 20,
+  }
+
+  plan = overlap.find_plan(problem, max_states: 100_000)
+  for step in plan.steps {
+    Console.print("{step.action}: {step.start} to {step.end}, slack {step.total_slack}")
+  }
+}
+```
+```text
+hold valve: 9 to 17, slack 3
+pour: 11 to 16, slack 3
+```
+demo/main.stet is a longer example, which draws its plan. Build it with `stet build demo/main.stet -o tmp/demo`.
+
+## The calls
+| Call | What it does |
+|-|-|
+| `find_plan(problem, max_states)` | Returns a `Plan`, with its `steps` and its `finish`. It fails with `:impossible` if there's no plan, or with `:gave_up` once it has tried `max_states` states. If you leave that out, there's no limit. |
+| `replay(problem, runs)` | Checks a plan that you wrote or changed. It returns the finish, or fails with a `Flaw` that says what went wrong. |
+| `plan.runs(delay)` | Returns the steps in the form that `replay` takes. With a `delay`, each starts that much later, or as late as its total slack allows. |
+
+The first two fail with an `InvalidProblem` if two actions share a name, or if an action or the outside events contradict themselves.
+
+## What a plan obeys
+- **Time** is in whole ticks, from 0 to 2^60. An action takes at least one. It may run many times, but doesn't overlap itself.
+- **An event** is a start, an end or an outside event. What it needs has to hold just before its tick.
+- **Two events interfere** if one adds or removes a fact that the other needs, or one adds a fact that the other removes. They never share a tick.
+- **A fact that's needed throughout** is needed by the start and the end too, though the start may add it and the end may remove it. So a pour of 5 ticks needs a hold of at least 7.
+- **The finish** is the first tick at which every action has ended and all the goal's facts hold. It's no later than the deadline.
+
+Each step has two kinds of slack. It can start up to `free_slack` ticks late with no other step moving. It can start up to `total_slack` ticks late if the others are put off too, as `plan.runs(delay)` does. Slack runs up to the deadline, or with no deadline, up to the finish.
+
+| To say that | Write |
+|-|-|
+| A machine does one job at a time | Each job's start needs and removes "machine free", and its end adds it. |
+| A job has a time window or a due date | It needs a fact throughout, which outside events add and remove. |
+| Something must not hold | Keep an opposite fact, such as "valve shut". |
+
+## Speed
+The plan meets the deadline, but isn't always the shortest. For a shorter one, set an earlier deadline.
+
+In bench/main.stet, a job shop of 1,000 actions takes about a second, and choosing 150 delivery steps from 4,000 actions takes about four. Time grows at least with the square of the number of events, so waiting through 1,000 outside events takes 0.1 s, and 10,000 take 15 s.
+
+Planning is exponential at worst, most of all when there's no plan or the deadline is very tight. A few dozen actions can then be too many, so pass `max_states`. A state usually takes a few kilobytes, and more in a large problem.
+
+## What's proved and what's tested
+**Proved**, for calls that return:
+- For a valid problem, `replay` accepts exactly the plans that obey the rules above, and returns their finish (rules.stet). In such a plan, each action has what it needs at its start, at its end and at every tick in between.
+- The times that the scheduler's solver returns keep all the gaps that it was given, and its earliest times are the earliest that do. Using either kind of slack keeps those gaps too (planner/network.stet). Choosing the gaps is only tested.
+
+**Checked on every call:** `find_plan` replays its plan, once on time and once with all its total slack used. It would panic rather than return a plan that failed.
+
+**Only tested**, on examples and against a model that tries every choice at every tick of small random problems:
+- The search ends, and says `:impossible` only when there's no plan.
+- A plan still works with smaller delays, or with its free slack used.
+
+Refusing invalid problems, and the details in a `Flaw`, are tested by examples alone.
