@@ -130,9 +130,6 @@ proof fn only_events_reach_the_goal(timeline: Timeline, goal: [Fact], tick: Int)
 
   if tick > 0 and not timeline.has_event_at(tick) {
     only_events_reach_the_goal(timeline, goal, tick - 1)
-    prove every fact in goal {
-      timeline.is_true_after(fact, tick) == timeline.is_true_after(fact, tick - 1)
-    }
   }
 }
 

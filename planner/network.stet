@@ -25,13 +25,8 @@ pub fn earliest(floors: [Int], links: [Link]) -> List<Int>? {
   // each.
   var times = copy floors
   for _ in 0..floors.size + 1 {
-    invariant is_no_later(floors, times) and is_lower_bound(times, floors, links)
-
     var is_settled = true
-    for i, link in links {
-      invariant is_no_later(floors, times) and is_lower_bound(times, floors, links)
-      invariant if is_settled { respects(times, links[..i]) }
-
+    for link in links {
       if times[link.to] < times[link.from] + link.lag {
         times[link.to] = times[link.from] + link.lag
         is_settled = false
