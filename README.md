@@ -71,12 +71,12 @@ The plan meets the deadline, but isn't always the shortest. For a shorter one, s
 
 In bench/main.stet, a job shop of 1,000 actions takes about a second, and choosing 150 delivery steps from 4,000 actions takes about four. Time grows at least with the square of the number of events, so waiting through 1,000 outside events takes 0.1 s, and 10,000 take 15 s.
 
-Planning is exponential at worst, most of all when there's no plan or the deadline is very tight. A few dozen actions can then be too many, so pass `max_states`. A state usually takes a few kilobytes, and more in a large problem.
+Planning is exponential at worst, most of all when there's no plan or the deadline is very tight. A few dozen actions can then be too many, so pass `max_states`. A state usually takes a kilobyte or two, and more in a large problem.
 
 ## What's proved and what's tested
 **Proved**, for calls that return:
 - For a valid problem, `replay` accepts exactly the plans that obey the rules above, and returns their finish (rules.stet). In such a plan, each action has what it needs at its start, at its end and at every tick in between.
-- The times that the scheduler's solver returns keep all the gaps that it was given, and its earliest times are the earliest that do. Using either kind of slack keeps those gaps too (planner/network.stet). Choosing the gaps is only tested.
+- The times that the scheduler's solver returns keep all the gaps that it was given, and its earliest times are the earliest that do. Using either kind of slack keeps those gaps too (planner/network.stet). Choosing the gaps, and turning the times into steps, is only tested.
 
 **Checked on every call:** `find_plan` replays its plan, once on time and once with all its total slack used. It would panic rather than return a plan that failed.
 

@@ -60,5 +60,7 @@ fn finish_of_own(problem: Problem, runs: [Run]) -> Tick {
 // Checks a plan that you wrote or changed, whose runs may be in any order. Returns the first tick
 // at which they've all ended and the goal holds.
 pub fn replay(problem: Problem, runs: [Run]) -> Tick fails InvalidProblem | Flaw {
+  claim same as replaying.replay
+
   replaying.replay(problem, runs)
 }

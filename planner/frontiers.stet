@@ -17,8 +17,10 @@ pub data Rank {
   // Ends come first, since each running job makes a state costlier. Jobs that don't interfere will
   // still be scheduled side by side.
   opens_more: Bool,
+  // Then comes the event that can happen soonest, and of those, the most urgent.
   time: Int,
   expiry: Int,
+  // If it costs nothing to have played an outside event, we'd rather not play it again.
   outside_left: Size,
 }
 

@@ -3,6 +3,7 @@
 import bitset { BitSet }
 import ../problems { Action, Fact, Length, OutsideEvent, Problem, Tick }
 
+// In an open-ended task, a limit that's this late is as good as none.
 pub const far_future = problems.max_tick / 2
 
 pub type FactId = Size

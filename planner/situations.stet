@@ -20,6 +20,7 @@ pub fn Situation.key(self) -> SituationKey { (copy @facts.key(), @running, @next
 
 // Whether the event can come next.
 pub fn Situation.allows(self, task: Task, id: EventId) -> Bool {
+  // The outside events have the highest ids, so the first test just keeps them in order.
   id <= @next_outside
     and @count_missing(task, id) == 0
     and @running.all(job => not interrupts(task, id, job))
