@@ -32,6 +32,7 @@ pub type NoPlan = search.NoPlan
 // Finds a plan that reaches the goal by its deadline, though not always the shortest. A hard
 // problem can take exponential time and memory, and `max_states` says when to give up.
 pub fn find_plan(problem: Problem, max_states: Size? = none) -> Plan fails InvalidProblem | NoPlan {
+  claim (fails InvalidProblem) == not problems.is_valid(problem)
   claim if succeeds { replaying.solves(problem, result.runs(), result.finish) }
   claim if succeeds {
     any late: Tick { replaying.solves(problem, result.runs(max_tick), late) }

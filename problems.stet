@@ -76,7 +76,32 @@ internal fn Problem.horizon(self, finish: Tick) -> Tick {
   horizon
 }
 
+// Whether the problem has one clear meaning.
+pub spec fn is_valid(problem: Problem) -> Bool {
+  (every i, action in problem.actions {
+    every earlier in problem.actions[..i] { earlier.name != action.name }
+  })
+    and (every action in problem.actions { action.is_consistent() })
+    and every event in problem.outside_events {
+      every other in problem.outside_events {
+        if event.at == other.at { are_disjoint(event.removes, other.adds) }
+      }
+    }
+}
+
+spec fn Action.is_consistent(self) -> Bool {
+  are_disjoint(@at_start.adds, @at_start.removes)
+    and are_disjoint(@at_end.adds, @at_end.removes)
+    and are_disjoint(@at_start.removes, @throughout)
+}
+
+spec fn are_disjoint(facts: [Fact], others: [Fact]) -> Bool {
+  every fact in facts { not others.has(fact) }
+}
+
 pub fn validate(problem: Problem) fails InvalidProblem {
+  claim succeeds == is_valid(problem)
+
   var names = Set<Text>()
   for action in problem.actions {
     if not names.add(action.name) { fail :duplicate_action(action.name) }

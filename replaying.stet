@@ -56,7 +56,8 @@ data Timeline { initial: List<Fact>, spans: List<Span>, events: List<Event> }
 // Returns the first tick at which every run has ended and the goal holds.
 pub fn replay(problem: Problem, runs: [Run]) -> Tick fails InvalidProblem | Flaw {
   claim if succeeds { solves(problem, runs, result) }
-  claim if fails and problems.validate(problem) returns _ {
+  claim (fails InvalidProblem) == not problems.is_valid(problem)
+  claim if fails and problems.is_valid(problem) {
     every finish: Tick { not solves(problem, runs, finish) }
   }
 
