@@ -2,7 +2,8 @@
 
 import overlap { Problem, Run }
 import random
-import ./model { random_world }
+import ./model { World, random_world }
+import ./rewording { jumbled }
 
 // Only about one in twenty needs a plan of several steps.
 const worlds_per_seed = 60
@@ -17,24 +18,36 @@ test "the search ends, though two jobs could keep each other going forever" {
   compare_planners(2890043694865410094)  // They do so while one is still to be played.
 }
 
+test "lists may be out of order or repeat a fact, and outside events may share a tick" (seed: u64) {
+  set_time_limit(120s)
+  var rng = random.new(seed)
+  for _ in 0..worlds_per_seed {
+    world = random_world(edit rng)
+    expect_agreement(world, jumbled(world.problem(), edit rng))
+  }
+}
+
 fn compare_planners(seed: u64) {
   var rng = random.new(seed)
   for _ in 0..worlds_per_seed {
     world = random_world(edit rng)
-    problem = world.problem()
-    soonest = world.soonest_finish() else {
-      expect overlap.find_plan(problem) fails :impossible
-      continue
-    }
+    expect_agreement(world, world.problem())
+  }
+}
 
-    plan = overlap.find_plan(problem)
-    expect world.finish_of(plan.runs()) == plan.finish
+fn expect_agreement(world: World, problem: Problem) {
+  soonest = world.soonest_finish() else {
+    expect overlap.find_plan(problem) fails :impossible
+    return
+  }
 
-    tight = overlap.find_plan(Problem { ..problem, deadline: soonest })
-    expect tight.finish == soonest and world.finish_of(tight.runs()) == soonest
-    if soonest > 0 {
-      expect overlap.find_plan(Problem { ..problem, deadline: soonest - 1 }) fails :impossible
-    }
+  plan = overlap.find_plan(problem)
+  expect world.finish_of(plan.runs()) == plan.finish
+
+  tight = overlap.find_plan(Problem { ..problem, deadline: soonest })
+  expect tight.finish == soonest and world.finish_of(tight.runs()) == soonest
+  if soonest > 0 {
+    expect overlap.find_plan(Problem { ..problem, deadline: soonest - 1 }) fails :impossible
   }
 }
 
@@ -43,14 +56,17 @@ test "replay agrees with the model about random runs" (seed: u64) {
   for _ in 0..worlds_per_seed {
     world = random_world(edit rng)
     problem = world.problem()
+    reworded = jumbled(problem, edit rng)
     for count in 0..5 {
       runs = List.filled_by(count, _ => Run {
         action: problem.actions[rng.below(problem.actions.size)].name,
         start: rng.below(10),
       })
 
-      finish = some(Int(overlap.replay(problem, runs))) catch _ { none }
-      expect finish == world.finish_of(runs)
+      for wording in [problem, reworded] {
+        finish = some(Int(overlap.replay(wording, runs))) catch _ { none }
+        expect finish == world.finish_of(runs)
+      }
     }
   }
 }
