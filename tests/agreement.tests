@@ -1,9 +1,10 @@
-// Compares the package with the model, on small random problems.
+// Compares the package with the model, on random problems.
 
 import overlap { Problem, Run }
-import random
+import random { Rng }
 import ./model { World, random_world }
-import ./rewording { jumbled }
+import ./planting { planted_world }
+import ./rewording { jumbled, stretched }
 
 // Only about one in twenty needs a plan of several steps.
 const worlds_per_seed = 60
@@ -25,6 +26,57 @@ test "lists may be out of order or repeat a fact, and outside events may share a
     world = random_world(edit rng)
     expect_agreement(world, jumbled(world.problem(), edit rng))
   }
+}
+
+test "they agree on worlds that are built around a plan, and on near misses" (seed: u64) {
+  set_time_limit(120s)
+  var rng = random.new(seed)
+  for size in 2..=4 { compare_planted(edit rng, size) }
+}
+
+test "they agree on such worlds with up to six actions and twelve facts" {
+  set_time_limit(120s)
+  var rng = random.new(each(0..10))
+  compare_planted(edit rng, each(5, 6))
+}
+
+test "a plan is still found when time is stretched almost to its end" (seed: u64) {
+  set_time_limit(120s)
+  var rng = random.new(seed)
+  planted = planted_world(edit rng, rng.between(2, 5))
+  var problem = planted.world.problem()
+  if rng.chance(0.5) { problem.deadline = planted.finish }
+
+  last_tick = max(planted.finish, planted.world.last_outside_tick())
+  for factor in [1000, overlap.max_tick / last_tick] {
+    expect overlap.find_plan(stretched(problem, factor)) succeeds
+  }
+}
+
+// Some of these take exponential time, so the search may give up, though not on most of them.
+test "a plan for up to sixteen actions is never ruled out" {
+  set_time_limit(120s)
+  var rng = random.new(1), solved = 0
+  for _ in 0..50 {
+    planted = planted_world(edit rng, rng.between(7, 16))
+    var world = planted.world
+    if rng.chance(0.5) { world.deadline = planted.finish }
+
+    problem = jumbled(world.problem(), edit rng)
+    plan = overlap.find_plan(problem, max_states: 1000) catch :gave_up(_) { continue }
+    expect world.finish_of(plan.runs()) == plan.finish
+    solved += 1
+  }
+
+  expect solved >= 30
+}
+
+fn compare_planted(edit rng: Rng, size: Size) {
+  var world = planted_world(edit rng, size).world
+  expect_agreement(world, jumbled(world.problem(), edit rng))
+
+  world.activities[0].duration = rng.between(1, 9)
+  expect_agreement(world, world.problem())
 }
 
 fn compare_planners(seed: u64) {

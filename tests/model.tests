@@ -3,28 +3,29 @@
 import overlap { Action, Endpoint, Fact, OutsideEvent, Problem, Run, Tick }
 import random { Rng }
 
-// Each set of facts is a bit mask.
-data Change { needs: u8 = 0, adds: u8, removes: u8 }
-data Activity { duration: Int, first: Change, during: u8, last: Change }
+// A set of facts, with a bit for each.
+pub type Facts = u32
 
-pub type World {
-  initial: u8,
+pub data Change { needs: Facts = 0, adds: Facts = 0, removes: Facts = 0 }
+pub data Activity { duration: Int, first: Change, during: Facts, last: Change }
+
+pub data World {
+  initial: Facts,
   activities: List<Activity>,
   outside: List<(Int, Change)>,
-  goal: u8,
+  goal: Facts,
   deadline: Tick?,
 }
 
-const fact_count = 5
-const most_activities = 4
-const last_outside_tick = 12
+const most_facts = 32
+const most_activities = 16
 
 // `left` has the ticks until each activity ends, or 0 if it isn't running.
-data Snapshot { facts: u8, left: [u8; most_activities] = [0; most_activities] }
+data Snapshot { facts: Facts, left: [u8; most_activities] = [0; most_activities] }
 
 // Plays one tick, in which the activities in the mask start. Returns none if that breaks a rule.
 fn World.play(self, before: Snapshot, tick: Int, starting: Int) -> Snapshot? {
-  var after = before, changes = List<Change>(), guarded: u8 = 0
+  var after = before, changes = List<Change>(), guarded: Facts = 0
   for (at, change) in @outside {
     if at == tick { changes.push(change) }
   }
@@ -45,7 +46,7 @@ fn World.play(self, before: Snapshot, tick: Int, starting: Int) -> Snapshot? {
     if after.left[i] > 0 { guarded |= activity.during }
   }
 
-  var all = Change { adds: 0, removes: 0 }
+  var all = Change {}
   for change in changes {
     if (change.needs & (~before.facts | all.adds | all.removes)) != 0 { return none }
     if (change.adds & (all.needs | all.removes)) != 0 { return none }
@@ -63,12 +64,14 @@ fn World.is_done(self, snapshot: Snapshot) -> Bool {
   (@goal & ~snapshot.facts) == 0 and snapshot.left.all(left => left == 0)
 }
 
+pub fn World.last_outside_tick(self) -> Int { @outside.map(((at, _)) => at).max() else 0 }
+
 // Returns the first tick at which any plan is done.
 pub fn World.soonest_finish(self) -> Int? {
   var snapshots: List<Snapshot> = [Snapshot { facts: @initial }], seen = Set<Snapshot>(), tick = 0
   while not snapshots.is_empty() and tick <= (@deadline else tick) {
     // Once the outside events are over, it's no use to be in the same position again later.
-    if tick <= last_outside_tick { seen.clear() }
+    if tick <= @last_outside_tick() { seen.clear() }
 
     for before in replace(edit snapshots, []) {
       for starting in 0..1 << @activities.size {
@@ -86,22 +89,33 @@ pub fn World.soonest_finish(self) -> Int? {
 
 // Returns the first tick at which these runs are done, or none if they don't work.
 pub fn World.finish_of(self, runs: [Run]) -> Int? {
+  (finish, _) = try @outcome_of(runs)
+  finish
+}
+
+// Returns that tick, and the facts that hold then.
+pub fn World.outcome_of(self, runs: [Run]) -> (Int, Facts)? {
   last_start = runs.map(run => run.start).max() else 0
-  quiet = last_start + @activities.sum(activity => activity.duration) + last_outside_tick
+  quiet = last_start + @activities.sum(activity => activity.duration) + @last_outside_tick()
   var snapshot = Snapshot { facts: @initial }
   for tick in 0..=(@deadline else quiet) {
     var starting = 0
-    for i in 0..@activities.size {
-      count = runs.count(run => run.start == tick and run.action == "action {i}")
-      if count > 1 { return none }
-      starting += count << i
+    for run in runs {
+      if run.start != tick { continue }
+      bit = 1 << activity_of(run)
+      if (starting & bit) != 0 { return none }
+      starting |= bit
     }
 
     snapshot = try @play(snapshot, tick, starting)
-    if tick >= last_start and @is_done(snapshot) { return tick }
+    if tick >= last_start and @is_done(snapshot) { return (tick, snapshot.facts) }
   }
 
   none
+}
+
+pub fn activity_of(run: Run) -> Int {
+  run.action.trim_prefix("action ").to_int() else panic("no such action")
 }
 
 pub fn World.problem(self) -> Problem {
@@ -135,17 +149,18 @@ fn Change.endpoint(self) -> Endpoint {
   Endpoint { needs: names(@needs), adds: names(@adds), removes: names(@removes) }
 }
 
-fn names(mask: u8) -> List<Fact> {
+fn names(mask: Facts) -> List<Fact> {
   var facts = List<Fact>()
-  for bit in 0..fact_count {
+  for bit in 0..most_facts {
     if ((mask >> bit) & 1) == 1 { facts.push("fact {bit}") }
   }
 
   facts
 }
 
+// Returns a world of up to four activities and five facts, which often has no plan.
 pub fn random_world(edit rng: Rng) -> World {
-  activities = List.filled_by(rng.between(2, most_activities), _ => random_activity(edit rng))
+  activities = List.filled_by(rng.between(2, 4), _ => random_activity(edit rng))
   outside = List.filled_by(
     rng.below(4),
     i => (4 * i + rng.below(4), Change { ..random_change(edit rng), needs: 0 }),
@@ -171,9 +186,9 @@ fn random_change(edit rng: Rng) -> Change {
   Change { needs: random_facts(edit rng, 0.1), adds, removes: random_facts(edit rng, 0.2) & ~adds }
 }
 
-fn random_facts(edit rng: Rng, chance: F64) -> u8 {
-  var mask: u8 = 0
-  for bit in 0..fact_count {
+fn random_facts(edit rng: Rng, chance: F64) -> Facts {
+  var mask: Facts = 0
+  for bit in 0..5 {
     if rng.chance(chance) { mask |= 1 << bit }
   }
 

@@ -40,3 +40,12 @@ fn jumble(edit facts: List<Fact>, edit rng: Rng) {
   facts.append(facts.filter(_ => rng.chance(0.3)))
   rng.shuffle(edit facts)
 }
+
+// Multiplies every time by a factor. Events keep their order, so a plan stretches to one that
+// works.
+pub fn stretched(take problem: Problem, factor: Int) -> Problem {
+  for edit action in problem.actions { action.duration *= factor }
+  for edit event in problem.outside_events { event.at *= factor }
+  if problem.deadline is some(deadline) { problem.deadline = deadline * factor }
+  problem
+}

@@ -1,0 +1,84 @@
+// Builds worlds around a plan that's chosen first. Unlike purely random ones, they need many steps
+// that overlap, and they can be too large for the model to search.
+
+import overlap { Run }
+import random { Rng }
+import ./model { Activity, Change, Facts, World }
+
+// The world has no deadline, and has a plan that's done at `finish`.
+pub data Planted { world: World, finish: Int }
+
+// Each of the `size` activities has a fact that says it's done, and they share as many more.
+pub fn planted_world(edit rng: Rng, size: Size) -> Planted {
+  span = rng.between(size, 2 * size)
+  activities = List.filled_by(size, i => Activity {
+    duration: rng.between(1, 9),
+    first: Change {},
+    during: 0,
+    last: Change { adds: 1 << i },
+  })
+
+  runs = random_runs(edit rng, activities, span)
+  outside = List.filled_by(rng.below(size), _ => (rng.below(span + 12), Change {}))
+  initial = Facts(rng.below(1 << size) << size)
+  var world = World { initial, activities, outside, goal: (1 << size) - 1, deadline: none }
+
+  for _ in 0..rng.between(5 * size, 25 * size) {
+    harder = with_another_rule(world, edit rng)
+    if is_consistent(harder) and harder.finish_of(runs) is not none { world = harder }
+  }
+
+  (finish, facts) = world.outcome_of(runs) else panic("only the rules that the plan obeys are kept")
+  world.goal |= facts & Facts.wrap(rng.next())
+  Planted { world, finish }
+}
+
+// Each activity starts within the span, and some run again.
+fn random_runs(edit rng: Rng, activities: [Activity], span: Int) -> List<Run> {
+  var runs = List<Run>()
+  for i, activity in activities {
+    run = Run { action: "action {i}", start: rng.below(span) }
+    runs.push(run)
+    if rng.chance(0.2) {
+      runs.push(Run { ..run, start: run.start + activity.duration + rng.below(3) })
+    }
+  }
+
+  runs
+}
+
+fn with_another_rule(take world: World, edit rng: Rng) -> World {
+  fact: Facts = 1 << rng.below(2 * world.activities.size)
+  if not world.outside.is_empty() and rng.chance(0.1) {
+    edit change = world.outside[rng.below(world.outside.size)].1
+    if rng.chance(0.4) { change.adds |= fact } else { change.removes |= fact }
+    return world
+  }
+
+  edit activity = world.activities[rng.below(world.activities.size)]
+  if rng.chance(0.25) {
+    activity.during |= fact
+    return world
+  }
+
+  edit change = if rng.chance(0.5) { activity.first } else { activity.last }
+  match rng.below(5) {
+    0 => change.adds |= fact
+    1 | 2 => change.removes |= fact
+    else => change.needs |= fact
+  }
+
+  world
+}
+
+// The model refuses the other kinds of invalid problem, unless they come after the plan is done.
+fn is_consistent(world: World) -> Bool {
+  world.activities.all(
+    each => [each.first, each.last].all(change => (change.adds & change.removes) == 0)
+  )
+    and world.outside.all(
+      ((at, change)) => world.outside.all(
+        ((other_at, other)) => at != other_at or (change.adds & other.removes) == 0
+      )
+    )
+}
