@@ -1,6 +1,8 @@
-import overlap { OutsideEvent, Problem }
-import random
-import ./model { random_world }
+import overlap { OutsideEvent, Plan, Problem, Run }
+import random { Rng }
+import ./model { World, activity_of, random_world }
+import ./planting { planted_world }
+import ./rewording { jumbled }
 import ./samples { job, pouring, window }
 
 // Each step's name, free slack and total slack.
@@ -42,29 +44,81 @@ test "slack ends before an outside event undoes the goal" {
   expect slacks(problem) == "bake 6/6"
 }
 
-test "the model accepts a plan that runs late within its slack" (seed: u64) {
+test "slack may be nearly all of time" {
+  last = overlap.max_tick
+  expect slacks(Problem { ..pouring(8), deadline: last }) == "hold 0/{last - 8}, pour 1/{last - 7}"
+}
+
+test "the model accepts a plan that runs late within its slack, and no later" (seed: u64) {
   set_time_limit(120s)
   var rng = random.new(seed)
-  for _ in 0..60 {
-    world = random_world(edit rng)
-    problem = world.problem()
-    plan = overlap.find_plan(problem) catch :impossible { continue }
-    due = problem.deadline else plan.finish
+  worlds = List.filled_by(60, _ => random_world(edit rng))
+    + List.filled_by(3, i => planted_world(edit rng, 3 + i).world)
 
-    for i, step in plan.steps {
-      expect step.free_slack <= step.total_slack
-      for delay in 1..=step.total_slack {
-        runs = plan.runs(delay)
-        expect runs[i].start == step.start + delay
-        expect world.finish_of(runs) is some(finish) and finish <= due
-      }
-    }
+  for world in worlds {
+    plan = overlap.find_plan(jumbled(world.problem(), edit rng)) catch :impossible { continue }
+    expect_safe_slack(world, plan, edit rng)
+    expect_no_room_to_spare(world, plan)
 
-    // Each step can use any of its free slack, whatever the others do with theirs.
-    for _ in 0..10 {
-      var runs = plan.runs()
-      for i, step in plan.steps { runs[i].start += rng.between(0, step.free_slack) }
+    roomy = World { ..world, deadline: plan.finish + rng.below(10) }
+    relaxed = overlap.find_plan(roomy.problem())
+    expect_safe_slack(roomy, relaxed, edit rng)
+    expect_no_room_to_spare(roomy, relaxed)
+  }
+}
+
+fn expect_safe_slack(world: World, plan: Plan, edit rng: Rng) {
+  due = world.deadline else plan.finish
+  for i, step in plan.steps {
+    expect step.free_slack <= step.total_slack
+    for delay in 1..=step.total_slack {
+      runs = plan.runs(delay)
+      expect runs[i].start == step.start + delay
       expect world.finish_of(runs) is some(finish) and finish <= due
     }
   }
+
+  // Each step can use any of its free slack, whatever the others do with theirs.
+  for _ in 0..10 {
+    var runs = plan.runs()
+    for i, step in plan.steps { runs[i].start += rng.between(0, step.free_slack) }
+    expect world.finish_of(runs) is some(finish) and finish <= due
+  }
+}
+
+// One tick is too little to swap two events, so these moves can't reach a different order.
+fn expect_no_room_to_spare(world: World, plan: Plan) {
+  expect plan.steps.map(step => step.start).is_sorted()
+  for i, step in plan.steps {
+    var runs = plan.runs()
+    expect step.end == step.start + world.activities[activity_of(runs[i])].duration
+
+    runs[i].start += step.free_slack + 1
+    expect is_too_late(world, plan, runs)
+  }
+
+  // There's a bit for each step. A long plan has too many groups to try them all.
+  for group in 1..1 << min(plan.steps.size, 6) {
+    expect moved(plan.runs(overlap.max_tick), group, 1) is some(late)
+      and is_too_late(world, plan, late)
+    if moved(plan.runs(), group, -1) is some(early) { expect world.finish_of(early) is none }
+  }
+}
+
+// Returns none if a run would start before tick 0.
+fn moved(take runs: List<Run>, group: Int, ticks: Int) -> List<Run>? {
+  for i, edit run in runs {
+    if ((group >> i) & 1) == 1 { run.start = try overlap.Tick.of(run.start + ticks) }
+  }
+
+  runs
+}
+
+// Whether the runs fail, are overdue, or only finish after an outside event has undone the goal.
+fn is_too_late(world: World, plan: Plan, runs: [Run]) -> Bool {
+  finish = world.finish_of(runs) else return true
+  finish > (world.deadline else plan.finish)
+    or world.outside.any(
+      ((at, change)) => plan.finish < at <= finish and (change.removes & world.goal) != 0
+    )
 }
