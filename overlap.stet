@@ -42,18 +42,15 @@ pub fn find_plan(problem: Problem, max_states: Size? = none) -> Plan fails Inval
   task = Task.new(problem)
   sequence = search.find_sequence(task, max_states)
   schedule = Schedule.new(task, trimming.trim(task, sequence))
-  finish = finish_of_own(problem, schedule.earliest_runs(task))
-
-  var plan = Plan { steps: schedule.steps(task, problem.horizon(finish)), finish }
+  runs = schedule.earliest_runs(task).sorted_by(run => run.start)
 
   // What the caller gets is replayed, both on time and with all its slack used up.
-  plan.finish = finish_of_own(problem, plan.runs())
-  _ = finish_of_own(problem, plan.runs(delay: max_tick))
-  plan
-}
-
-fn finish_of_own(problem: Problem, runs: [Run]) -> Tick {
-  replay(problem, runs) catch _ {
+  {
+    var plan = plans.plan_of(problem, runs)
+    plan.finish = replay(problem, plan.runs())
+    _ = replay(problem, plan.runs(delay: max_tick))
+    plan
+  } catch _ {
     panic("the planner broke a rule, which is a bug in this package")
   }
 }

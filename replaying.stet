@@ -1,7 +1,8 @@
 // Judges a list of timed actions by the rules. It knows nothing of how plans are found.
 
-part rules
+part leeway, rules
 
+import ./planner/network { Link }
 import ./problems { Action, Fact, InvalidProblem, Problem, Tick }
 
 // One run of the action with this name.
@@ -45,12 +46,12 @@ Flaw is Shown {
 }
 
 // A run, with the action that it names.
-data Span { action: Action, start: Tick }
+pub data Span { action: Action, start: Tick }
 
 data Event { at: Int, cause: Cause, needs: List<Fact>, adds: List<Fact>, removes: List<Fact> }
   where at >= 0
 
-// Everything that happens, in no particular order.
+// Everything that happens. The events are the spans' starts, their ends, and then the outside ones.
 data Timeline { initial: List<Fact>, spans: List<Span>, events: List<Event> }
 
 // Returns the first tick at which every run has ended and the goal holds.
@@ -71,7 +72,7 @@ pub fn replay(problem: Problem, runs: [Run]) -> Tick fails InvalidProblem | Flaw
   timeline.finish(problem.goal, problem.last_tick()) else fail Flaw.goal_not_reached
 }
 
-fn spans_of(actions: [Action], runs: [Run]) -> List<Span> fails Flaw {
+pub fn spans_of(actions: [Action], runs: [Run]) -> List<Span> fails Flaw {
   claim succeeds == are_declared(runs, actions)
   claim if succeeds { stand_for(result, actions, runs) }
 
@@ -85,7 +86,7 @@ fn spans_of(actions: [Action], runs: [Run]) -> List<Span> fails Flaw {
   spans
 }
 
-fn Span.end(self) -> Int { @start + @action.duration }
+pub fn Span.end(self) -> Int { @start + @action.duration }
 
 fn Span.run(self) -> Run { Run { action: @action.name, start: @start } }
 

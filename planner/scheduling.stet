@@ -1,18 +1,12 @@
 // Gives times to a sequence of events. Only those that interfere are kept in their order.
 
-import ../plans { Step }
 import ../problems { Tick }
 import ../replaying { Run }
 import ./network { Link }
 import ./numbering { Event, EventId, JobId, Task }
 
-// The constraints on each run's start. A run's number is its position in the first three lists.
-pub type Schedule {
-  jobs: List<JobId> = [],
-  floors: List<Int> = [],
-  ceilings: List<Int> = [],
-  links: List<Link> = [],
-}
+// The constraints on each run's start. A run's number is its position in the first two lists.
+pub type Schedule { jobs: List<JobId> = [], floors: List<Int> = [], links: List<Link> = [] }
 
 // An event that happens `offset` ticks after a run starts, or with no run, after tick 0.
 data Occurrence { event: EventId, run: Size?, offset: Tick }
@@ -43,32 +37,6 @@ pub fn Schedule.earliest_runs(self, task: Task) -> List<Run> {
   List.filled_by(starts.size, run => Run { action: task.jobs[@jobs[run]].name, start: starts[run] })
 }
 
-// Returns each run at its earliest, with the slack that it has if all must end by the horizon.
-pub fn Schedule.steps(self, task: Task, horizon: Tick) -> List<Step> {
-  starts = @earliest_starts()
-  ceilings = List.filled_by(
-    starts.size,
-    run => min(@ceilings[run], horizon - task.jobs[@jobs[run]].duration),
-  )
-  latest = network.latest(ceilings, @links) else panic("the earliest starts respect the links")
-  free_slacks = network.free_slacks(starts, ceilings, @links)
-
-  var steps = List<Step>()
-  for run, start in starts {
-    job = task.jobs[@jobs[run]]
-    steps.push(Step {
-      action: job.name,
-      start,
-      end: start + job.duration,
-      free_slack: free_slacks[run],
-      total_slack: latest[run] - start,
-    })
-  }
-
-  steps.sort_by(step => step.start)
-  steps
-}
-
 fn Schedule.earliest_starts(self) -> List<Int> {
   network.earliest(@floors, @links)
     else panic("the search only returns sequences that can be timed")
@@ -83,7 +51,6 @@ fn Schedule.add(edit self, task: Task, event: EventId) -> Occurrence {
 
       @jobs.push(job)
       @floors.push(0)
-      @ceilings.push(task.last_tick - task.jobs[job].duration)
       Occurrence { event, run: @jobs.size - 1, offset: 0 }
     }
     :end(job) => {
@@ -98,9 +65,9 @@ fn Schedule.keep_in_order(edit self, first: Occurrence, second: Occurrence) {
   lag = first.offset + 1 - second.offset
   match (first.run, second.run) {
     (some(from), some(to)) => if from != to { @links.push(Link { from, to, lag }) }
-    (some(from), none) => @ceilings[from] = min(@ceilings[from], -lag)
     (none, some(to)) => @floors[to] = max(@floors[to], lag)
-    (none, none) => {}
+    // The search has made sure that the earliest times don't keep an outside event waiting.
+    (_, none) => {}
   }
 }
 

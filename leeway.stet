@@ -1,0 +1,55 @@
+// Finds how far the runs of a working plan can be put off, while its events keep their order.
+
+part of replaying
+
+// Limits on a list of delays, which has one for each run.
+pub data Leeway { ceilings: List<Int>, links: List<Link> }
+
+// Every run has to end by the horizon.
+pub fn leeway_of(problem: Problem, runs: [Run], horizon: Tick) -> Leeway fails Flaw {
+  timeline_of(problem, runs).leeway(horizon)
+}
+
+fn Timeline.leeway(self, horizon: Tick) -> Leeway {
+  var leeway = Leeway { ceilings: @spans.map(span => horizon - span.end()), links: [] }
+  for run in 0..@spans.size {
+    leeway.keep_run_ahead(self, run)
+    leeway.keep_event_ahead(self, run, @events[run])
+    leeway.keep_event_ahead(self, run, @events[@spans.size + run])
+  }
+
+  leeway
+}
+
+// Keeps a run from overlapping the later runs of its action.
+fn Leeway.keep_run_ahead(edit self, timeline: Timeline, run: Size) {
+  span = timeline.spans[run]
+  for to, again in timeline.spans {
+    if span.start < again.start and span.action.name == again.action.name {
+      @links.push(Link { from: run, to, lag: span.end() - again.start })
+    }
+  }
+}
+
+// Keeps a run's start or end before the later events that interfere with it.
+fn Leeway.keep_event_ahead(edit self, timeline: Timeline, run: Size, event: Event) {
+  for position, other in timeline.events {
+    if not event.must_precede(other) { continue }
+
+    gap = other.at - event.at - 1
+    match timeline.run_of(position) {
+      some(to) => if to != run { @links.push(Link { from: run, to, lag: -gap }) }
+      none => @ceilings[run] = min(@ceilings[run], gap)
+    }
+  }
+}
+
+fn Event.must_precede(self, other: Event) -> Bool {
+  @at < other.at and (@disturbs(other) is not none or other.disturbs(self) is not none)
+}
+
+// Returns none for an outside event.
+fn Timeline.run_of(self, position: Size) -> Size? {
+  if position < @spans.size { return position }
+  if position < 2 * @spans.size { position - @spans.size } else { none }
+}
