@@ -64,8 +64,22 @@ internal fn Action.end_needs(self) -> List<Fact> { @at_end.needs + @throughout }
 // The last tick that a plan may use.
 internal fn Problem.last_tick(self) -> Tick { @deadline else max_tick }
 
-// The last tick that a plan's finish may slip to. With no deadline, it may not slip at all.
+// A plan's finish may slip to the deadline, but not as far as an outside event that undoes the
+// goal. With no deadline, it may not slip at all.
+internal spec fn Problem.may_slip(self, finish: Int, to: Int) -> Bool {
+  finish <= to
+    and (if @deadline is some(deadline) { to <= deadline } else { to == finish })
+    and every event in @outside_events {
+      if finish < event.at <= to { are_disjoint(event.removes, @goal) }
+    }
+}
+
+// The last tick that a plan's finish may slip to.
 internal fn Problem.horizon(self, finish: Tick) -> Tick {
+  claim if finish <= @last_tick() {
+    @may_slip(finish, result) and not @may_slip(finish, result + 1)
+  }
+
   var horizon = @deadline else finish
   for event in @outside_events {
     if finish < event.at <= horizon and event.removes.any(fact => @goal.has(fact)) {

@@ -1,6 +1,6 @@
 // Judges a list of timed actions by the rules. It knows nothing of how plans are found.
 
-part leeway, rules
+part lateness, leeway, rules, proofs/same_order
 
 import ./planner/network { Link }
 import ./problems { Action, Fact, InvalidProblem, Problem, Tick }
@@ -60,6 +60,10 @@ pub fn replay(problem: Problem, runs: [Run]) -> Tick fails InvalidProblem | Flaw
   claim (fails InvalidProblem) == not problems.is_valid(problem)
   claim if fails and problems.is_valid(problem) {
     every finish: Tick { not solves(problem, runs, finish) }
+  }
+
+  claim every due in 0..=problem.last_tick() {
+    if problems.is_valid(problem) and works_by(problem, runs, due) { succeeds and result <= due }
   }
 
   problems.validate(problem)

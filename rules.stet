@@ -10,6 +10,15 @@ pub spec fn solves(problem: Problem, runs: [Run], finish: Int) -> Bool {
     and if problem.deadline is some(deadline) { finish <= deadline }
 }
 
+// Whether the runs keep the rules, and the goal holds at `due`, though perhaps not for the first
+// time. Unlike `solves`, this doesn't say that their timeline fits in memory.
+spec fn works_by(problem: Problem, runs: [Run], due: Int) -> Bool {
+  are_declared(runs, problem.actions)
+    and if timeline_of(problem, runs) returns timeline {
+      timeline.is_lawful() and timeline.reaches(problem.goal, due)
+    }
+}
+
 spec fn are_declared(runs: [Run], actions: [Action]) -> Bool {
   every run in runs {
     any action in actions { action.name == run.action }
@@ -29,7 +38,8 @@ spec fn Timeline.follows(self, problem: Problem) -> Bool {
     and (every i, span in @spans { @events[i].starts(span) })
     and (every i, span in @spans { @events[@spans.size + i].ends(span) })
     and every i, outside in problem.outside_events {
-      @events[2 * @spans.size + i].changes(outside.at, outside.adds, outside.removes)
+      event = @events[2 * @spans.size + i]
+      event.changes(outside.at, outside.adds, outside.removes) and event.needs.is_empty()
     }
 }
 

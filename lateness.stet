@@ -1,0 +1,95 @@
+// Why a plan still works when it runs late. These definitions are only used in proofs.
+
+part of replaying
+
+// Whether each run can be put off by its delay, with interfering events still in the same order,
+// no action overlapping itself, and everything over by the horizon.
+pub spec fn can_put_off(problem: Problem, runs: [Run], delays: [Int], horizon: Int) -> Bool {
+  timeline_of(problem, runs) returns _
+    and if timeline_of(problem, runs) returns timeline { timeline.allows(delays, horizon) }
+}
+
+spec fn Timeline.allows(self, delays: [Int], horizon: Int) -> Bool {
+  are_delays(delays, @spans.size)
+    and @ends_by(delays, horizon)
+    and every run in 0..@spans.size { @stays_ahead(run, delays) }
+}
+
+spec fn Timeline.ends_by(self, delays: [Int], horizon: Int) -> Bool {
+  every i, span in @spans {
+    span.start + delay_of(i, delays) + span.action.duration <= horizon
+  }
+}
+
+spec fn Timeline.stays_ahead(self, run: Int, delays: [Int]) -> Bool {
+  0 <= run < @spans.size
+    and 2 * @spans.size <= @events.size
+    and @run_stays_ahead(@spans[run], delay_of(run, delays), delays)
+    and @event_stays_ahead(@events[run], delay_of(run, delays), delays)
+    and @event_stays_ahead(@events[@spans.size + run], delay_of(run, delays), delays)
+}
+
+pub spec fn are_delays(delays: [Int], count: Int) -> Bool {
+  delays.size == count and every delay in delays { delay >= 0 }
+}
+
+spec fn Timeline.run_stays_ahead(self, span: Span, delay: Int, delays: [Int]) -> Bool {
+  every j, again in @spans {
+    if span.start < again.start and span.action.name == again.action.name {
+      span.start + delay + span.action.duration <= again.start + delay_of(j, delays)
+    }
+  }
+}
+
+spec fn Timeline.event_stays_ahead(self, event: Event, delay: Int, delays: [Int]) -> Bool {
+  every j, other in @events {
+    if is_ordered(event, other) { event.at + delay < other.at + delay_of(j, delays) }
+  }
+}
+
+spec fn is_ordered(a: Event, b: Event) -> Bool {
+  a.at < b.at and (interfere(a, b) or interfere(b, a))
+}
+
+// A start and an end move with their run, and an outside event stays where it is.
+spec fn delay_of(position: Int, delays: [Int]) -> Int {
+  if 0 <= position < delays.size { return delays[position] }
+  if delays.size <= position < 2 * delays.size { delays[position - delays.size] } else { 0 }
+}
+
+pub spec fn are_put_off(late: [Run], runs: [Run], delays: [Int]) -> Bool {
+  late.size == runs.size == delays.size and every i, run in runs {
+    late[i].action == run.action and late[i].start == run.start + delays[i]
+  }
+}
+
+// `replay` still accepts a working plan that has been put off in this way.
+pub proof fn late_runs_work(
+  problem: Problem,
+  runs: [Run],
+  finish: Tick,
+  late_runs: [Run],
+  delays: [Int],
+  horizon: Int,
+) {
+  require problems.is_valid(problem),
+    solves(problem, runs, finish),
+    problem.may_slip(finish, horizon)
+  require can_put_off(problem, runs, delays, horizon), are_put_off(late_runs, runs, delays)
+  claim replay(problem, late_runs) <= horizon
+
+  if timeline_of(problem, runs) returns early {
+    prove every i, run in late_runs {
+      problem.actions.has(early.spans[i].action) and early.spans[i].action.name == run.action
+    }
+
+    prove are_declared(late_runs, problem.actions)
+    if timeline_of(problem, late_runs) returns late {
+      prove every i, span in late.spans { span.action == early.spans[i].action }
+      events_move_with_their_runs(problem, early, late, delays)
+      still_works(problem, early, late, delays, finish, horizon)
+    }
+  }
+
+  replay_accepts(problem, late_runs, horizon)
+}

@@ -1,0 +1,190 @@
+// The steps of `late_runs_work`. Each rule depends only on the order of the events that interfere.
+
+part of replaying
+
+spec fn Timeline.is_put_off(self, early: Timeline, delays: [Int]) -> Bool {
+  @initial == early.initial
+    and @spans.size == early.spans.size == delays.size
+    and @events.size == early.events.size
+    and (every i, span in @spans {
+      span.action == early.spans[i].action and span.start == early.spans[i].start + delays[i]
+    })
+    and every i, event in @events {
+      event.at == early.events[i].at + delay_of(i, delays) and event.is_like(early.events[i])
+    }
+}
+
+spec fn Event.is_like(self, other: Event) -> Bool {
+  @adds == other.adds
+    and @removes == other.removes
+    and (every fact in @needs { other.needs.has(fact) })
+    and every fact in other.needs { @needs.has(fact) }
+}
+
+// The events are the same, and those that interfere are apart and in the same order.
+spec fn Timeline.has_order_of(self, early: Timeline) -> Bool {
+  @initial == early.initial
+    and @events.size == early.events.size
+    and (every i in 0..@events.size { @events[i].is_like(early.events[i]) })
+    and every i in 0..@events.size {
+      every j in 0..@events.size {
+        if i != j and interfere(early.events[i], early.events[j]) {
+          (early.events[i].at < early.events[j].at and @events[i].at < @events[j].at)
+            or (early.events[i].at > early.events[j].at and @events[i].at > @events[j].at)
+        }
+      }
+    }
+}
+
+proof fn events_move_with_their_runs(
+  problem: Problem,
+  early: Timeline,
+  late: Timeline,
+  delays: [Int],
+) {
+  require early.follows(problem),
+    late.follows(problem),
+    late.spans.size == early.spans.size == delays.size
+  require every i, span in late.spans {
+    span.action == early.spans[i].action and span.start == early.spans[i].start + delays[i]
+  }
+
+  claim late.is_put_off(early, delays)
+
+  count = delays.size
+  prove every i, event in late.events {
+    event.at == early.events[i].at + delay_of(i, delays) and event.is_like(early.events[i])
+  } by {
+    if i < count {
+      prove event.starts(late.spans[i]) and early.events[i].starts(early.spans[i])
+    } else if i < 2 * count {
+      prove event.ends(late.spans[i - count]) and early.events[i].ends(early.spans[i - count])
+    } else {
+      outside = problem.outside_events[i - 2 * count]
+      prove event.changes(outside.at, outside.adds, outside.removes) and event.needs.is_empty()
+      prove early.events[i].changes(outside.at, outside.adds, outside.removes)
+        and early.events[i].needs.is_empty()
+    }
+  }
+}
+
+proof fn order_is_kept(early: Timeline, late: Timeline, delays: [Int], horizon: Int) {
+  require early.separates_interference(),
+    early.allows(delays, horizon),
+    late.is_put_off(early, delays)
+  claim late.has_order_of(early)
+
+  prove every i, event in early.events {
+    early.event_stays_ahead(event, delay_of(i, delays), delays)
+  } by {
+    prove if i < delays.size { early.stays_ahead(i, delays) }
+    prove if delays.size <= i < 2 * delays.size { early.stays_ahead(i - delays.size, delays) }
+  }
+}
+
+proof fn events_stay_apart(early: Timeline, late: Timeline) {
+  require late.has_order_of(early)
+  claim late.separates_interference()
+}
+
+// A fact still holds if all that had added it has happened, and nothing more has removed it.
+proof fn fact_still_holds(early: Timeline, late: Timeline, fact: Fact, then: Int, now: Int) {
+  require late.has_order_of(early), early.is_true_after(fact, then)
+  require every i, event in early.events {
+    if event.adds.has(fact) and event.at <= then { late.events[i].at <= now }
+  }
+
+  require every i, event in early.events {
+    if event.removes.has(fact) and late.events[i].at <= now { event.at <= then }
+  }
+
+  claim late.is_true_after(fact, now)
+}
+
+proof fn needs_are_still_met(early: Timeline, late: Timeline) {
+  require late.has_order_of(early), early.meets_needs()
+  claim late.meets_needs()
+
+  prove every i, event in early.events {
+    every fact in event.needs { late.is_true_after(fact, late.events[i].at - 1) }
+  } by {
+    fact_still_holds(early, late, fact, event.at - 1, late.events[i].at - 1)
+  }
+}
+
+proof fn nothing_is_interrupted(problem: Problem, early: Timeline, late: Timeline) {
+  require late.has_order_of(early), early.keeps_facts_throughout()
+  require early.follows(problem), late.follows(problem)
+  require every i, span in late.spans { span.action == early.spans[i].action }
+  claim late.keeps_facts_throughout()
+
+  prove every i, span in early.spans {
+    every fact in span.action.throughout {
+      every j, event in early.events {
+        if event.removes.has(fact) {
+          not late.events[i].at <= late.events[j].at < late.events[early.spans.size + i].at
+        }
+      }
+    }
+  } by {
+    prove interfere(event, early.events[i]) and interfere(event, early.events[early.spans.size + i])
+    prove not early.events[i].at <= event.at < early.events[early.spans.size + i].at
+  }
+}
+
+proof fn goal_is_still_reached(
+  problem: Problem,
+  early: Timeline,
+  late: Timeline,
+  finish: Int,
+  horizon: Int,
+) {
+  require late.has_order_of(early), early.follows(problem), late.follows(problem)
+  require early.reaches(problem.goal, finish), problem.may_slip(finish, horizon)
+  require every span in late.spans { span.start + span.action.duration <= horizon }
+  claim late.reaches(problem.goal, horizon)
+
+  only_outside_events_remain(problem, early, finish)
+  only_outside_events_remain(problem, late, horizon)
+  prove every fact in problem.goal { late.is_true_after(fact, horizon) } by {
+    fact_still_holds(early, late, fact, finish, horizon)
+  }
+}
+
+proof fn only_outside_events_remain(problem: Problem, timeline: Timeline, tick: Int) {
+  require timeline.follows(problem)
+  require every span in timeline.spans { span.start + span.action.duration <= tick }
+  claim every i, event in timeline.events {
+    if i < 2 * timeline.spans.size {
+      event.at <= tick
+    } else {
+      outside = problem.outside_events[i - 2 * timeline.spans.size]
+      event.at == outside.at and event.removes == outside.removes
+    }
+  }
+}
+
+proof fn still_works(
+  problem: Problem,
+  early: Timeline,
+  late: Timeline,
+  delays: [Int],
+  finish: Int,
+  horizon: Int,
+) {
+  require early.follows(problem), early.is_lawful(), early.reaches(problem.goal, finish)
+  require late.follows(problem), late.is_put_off(early, delays)
+  require early.allows(delays, horizon), problem.may_slip(finish, horizon)
+  claim late.is_lawful() and late.reaches(problem.goal, horizon)
+
+  order_is_kept(early, late, delays, horizon)
+  events_stay_apart(early, late)
+  needs_are_still_met(early, late)
+  nothing_is_interrupted(problem, early, late)
+  goal_is_still_reached(problem, early, late, finish, horizon)
+}
+
+proof fn replay_accepts(problem: Problem, runs: [Run], due: Int) {
+  require problems.is_valid(problem), 0 <= due <= problem.last_tick(), works_by(problem, runs, due)
+  claim replay(problem, runs) <= due
+}
