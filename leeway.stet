@@ -5,14 +5,43 @@ part of replaying
 // Limits on a list of delays, which has one for each run.
 pub data Leeway { ceilings: List<Int>, links: List<Link> }
 
+pub spec fn Leeway.admits(self, delays: [Int]) -> Bool {
+  network.is_no_later(delays, @ceilings) and network.respects(delays, @links)
+}
+
 // Every run has to end by the horizon.
 pub fn leeway_of(problem: Problem, runs: [Run], horizon: Tick) -> Leeway fails Flaw {
+  claim if succeeds { result.ceilings.size == runs.size }
+  claim if succeeds {
+    every delays: Times {
+      if are_delays(delays.all, runs.size) {
+        result.admits(delays.all) == can_put_off(problem, runs, delays.all, horizon)
+      }
+    }
+  }
+
   timeline_of(problem, runs).leeway(horizon)
 }
 
 fn Timeline.leeway(self, horizon: Tick) -> Leeway {
+  proved require @events.size >= 2 * @spans.size
+  claim result.ceilings.size == @spans.size
+  claim every delays: Times {
+    if are_delays(delays.all, @spans.size) {
+      result.admits(delays.all) == @allows(delays.all, horizon)
+    }
+  }
+
   var leeway = Leeway { ceilings: @spans.map(span => horizon - span.end()), links: [] }
   for run in 0..@spans.size {
+    invariant leeway.ceilings.size == @spans.size
+    invariant every delays: Times {
+      if are_delays(delays.all, @spans.size) {
+        leeway.admits(delays.all)
+          == (@ends_by(delays.all, horizon) and every i in 0..run { @stays_ahead(i, delays.all) })
+      }
+    }
+
     leeway.keep_run_ahead(self, run)
     leeway.keep_event_ahead(self, run, @events[run])
     leeway.keep_event_ahead(self, run, @events[@spans.size + run])
@@ -23,6 +52,16 @@ fn Timeline.leeway(self, horizon: Tick) -> Leeway {
 
 // Keeps a run from overlapping the later runs of its action.
 fn Leeway.keep_run_ahead(edit self, timeline: Timeline, run: Size) {
+  proved require run < timeline.spans.size == @ceilings.size
+  claim @ceilings.size == old @ceilings.size
+  claim every delays: Times {
+    if are_delays(delays.all, @ceilings.size) {
+      @admits(delays.all)
+        == ((old self).admits(delays.all)
+          and timeline.run_stays_ahead(timeline.spans[run], delays.all[run], delays.all))
+    }
+  }
+
   span = timeline.spans[run]
   for to, again in timeline.spans {
     if span.start < again.start and span.action.name == again.action.name {
@@ -33,6 +72,16 @@ fn Leeway.keep_run_ahead(edit self, timeline: Timeline, run: Size) {
 
 // Keeps a run's start or end before the later events that interfere with it.
 fn Leeway.keep_event_ahead(edit self, timeline: Timeline, run: Size, event: Event) {
+  proved require run < timeline.spans.size == @ceilings.size
+  claim @ceilings.size == old @ceilings.size
+  claim every delays: Times {
+    if are_delays(delays.all, @ceilings.size) {
+      @admits(delays.all)
+        == ((old self).admits(delays.all)
+          and timeline.event_stays_ahead(event, delays.all[run], delays.all))
+    }
+  }
+
   for position, other in timeline.events {
     if not event.must_precede(other) { continue }
 
@@ -45,6 +94,8 @@ fn Leeway.keep_event_ahead(edit self, timeline: Timeline, run: Size, event: Even
 }
 
 fn Event.must_precede(self, other: Event) -> Bool {
+  claim result == is_ordered(self, other)
+
   @at < other.at and (@disturbs(other) is not none or other.disturbs(self) is not none)
 }
 

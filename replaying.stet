@@ -2,7 +2,7 @@
 
 part lateness, leeway, rules, proofs/same_order
 
-import ./planner/network { Link }
+import ./planner/network { Link, Times }
 import ./problems { Action, Fact, InvalidProblem, Problem, Tick }
 
 // One run of the action with this name.
