@@ -5,6 +5,8 @@ part of replaying
 // Whether each run can be put off by its delay, with interfering events still in the same order,
 // no action overlapping itself, and everything over by the horizon.
 pub spec fn can_put_off(problem: Problem, runs: [Run], delays: [Int], horizon: Int) -> Bool {
+  opaque
+
   timeline_of(problem, runs) returns _
     and if timeline_of(problem, runs) returns timeline { timeline.allows(delays, horizon) }
 }
@@ -63,7 +65,7 @@ pub spec fn are_put_off(late: [Run], runs: [Run], delays: [Int]) -> Bool {
   }
 }
 
-// `replay` still accepts a working plan that has been put off in this way.
+// A working plan still works once it has been put off in this way.
 pub proof fn late_runs_work(
   problem: Problem,
   runs: [Run],
@@ -76,7 +78,7 @@ pub proof fn late_runs_work(
     solves(problem, runs, finish),
     problem.may_slip(finish, horizon)
   require can_put_off(problem, runs, delays, horizon), are_put_off(late_runs, runs, delays)
-  claim replay(problem, late_runs) <= horizon
+  claim works_by(problem, late_runs, horizon)
 
   if timeline_of(problem, runs) returns early {
     prove every i, run in late_runs {
@@ -90,6 +92,4 @@ pub proof fn late_runs_work(
       still_works(problem, early, late, delays, finish, horizon)
     }
   }
-
-  replay_accepts(problem, late_runs, horizon)
 }

@@ -34,8 +34,14 @@ pub type NoPlan = search.NoPlan
 pub fn find_plan(problem: Problem, max_states: Size? = none) -> Plan fails InvalidProblem | NoPlan {
   claim (fails InvalidProblem) == not problems.is_valid(problem)
   claim if succeeds { replaying.solves(problem, result.runs(), result.finish) }
+
+  // Running late within either kind of slack never breaks the plan. With no deadline, it doesn't
+  // put off the finish.
   claim if succeeds {
-    any late: Tick { replaying.solves(problem, result.runs(max_tick), late) }
+    horizon = problem.horizon(result.finish)
+    problem.may_slip(result.finish, horizon) and every late: List<Run> {
+      if result.has_slack_for(late) { replaying.works_by(problem, late, horizon) }
+    }
   }
 
   problems.validate(problem)
@@ -43,14 +49,7 @@ pub fn find_plan(problem: Problem, max_states: Size? = none) -> Plan fails Inval
   sequence = search.find_sequence(task, max_states)
   schedule = Schedule.new(task, trimming.trim(task, sequence))
   runs = schedule.earliest_runs(task).sorted_by(run => run.start)
-
-  // What the caller gets is replayed, both on time and with all its slack used up.
-  {
-    var plan = plans.plan_of(problem, runs)
-    plan.finish = replay(problem, plan.runs())
-    _ = replay(problem, plan.runs(delay: max_tick))
-    plan
-  } catch _ {
+  plans.plan_of(problem, runs) catch _ {
     panic("the planner broke a rule, which is a bug in this package")
   }
 }

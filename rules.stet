@@ -12,7 +12,9 @@ pub spec fn solves(problem: Problem, runs: [Run], finish: Int) -> Bool {
 
 // Whether the runs keep the rules, and the goal holds at `due`, though perhaps not for the first
 // time. Unlike `solves`, this doesn't say that their timeline fits in memory.
-spec fn works_by(problem: Problem, runs: [Run], due: Int) -> Bool {
+pub spec fn works_by(problem: Problem, runs: [Run], due: Int) -> Bool {
+  opaque
+
   are_declared(runs, problem.actions)
     and if timeline_of(problem, runs) returns timeline {
       timeline.is_lawful() and timeline.reaches(problem.goal, due)

@@ -183,8 +183,3 @@ proof fn still_works(
   nothing_is_interrupted(problem, early, late)
   goal_is_still_reached(problem, early, late, finish, horizon)
 }
-
-proof fn replay_accepts(problem: Problem, runs: [Run], due: Int) {
-  require problems.is_valid(problem), 0 <= due <= problem.last_tick(), works_by(problem, runs, due)
-  claim replay(problem, runs) <= due
-}
