@@ -65,6 +65,11 @@ pub spec fn are_put_off(late: [Run], runs: [Run], delays: [Int]) -> Bool {
   }
 }
 
+pub proof fn stays_within_horizon(problem: Problem, runs: [Run], delays: [Int], horizon: Int) {
+  require can_put_off(problem, runs, delays, horizon)
+  claim are_delays(delays, runs.size) and every i, run in runs { run.start + delays[i] <= horizon }
+}
+
 // A working plan still works once it has been put off in this way.
 pub proof fn late_runs_work(
   problem: Problem,

@@ -5,13 +5,17 @@ part of replaying
 // Limits on a list of delays, which has one for each run.
 pub data Leeway { ceilings: List<Int>, links: List<Link> }
 
+pub spec fn Leeway.is_for(self, run_count: Int) -> Bool {
+  @ceilings.size == run_count and every link in @links { link.from != link.to }
+}
+
 pub spec fn Leeway.admits(self, delays: [Int]) -> Bool {
   network.is_no_later(delays, @ceilings) and network.respects(delays, @links)
 }
 
 // Every run has to end by the horizon.
 pub fn leeway_of(problem: Problem, runs: [Run], horizon: Tick) -> Leeway fails Flaw {
-  claim if succeeds { result.ceilings.size == runs.size }
+  claim if succeeds { result.is_for(runs.size) }
   claim if succeeds {
     every delays: Times {
       if are_delays(delays.all, runs.size) {
@@ -25,7 +29,7 @@ pub fn leeway_of(problem: Problem, runs: [Run], horizon: Tick) -> Leeway fails F
 
 fn Timeline.leeway(self, horizon: Tick) -> Leeway {
   proved require @events.size >= 2 * @spans.size
-  claim result.ceilings.size == @spans.size
+  claim result.is_for(@spans.size)
   claim every delays: Times {
     if are_delays(delays.all, @spans.size) {
       result.admits(delays.all) == @allows(delays.all, horizon)
@@ -34,7 +38,7 @@ fn Timeline.leeway(self, horizon: Tick) -> Leeway {
 
   var leeway = Leeway { ceilings: @spans.map(span => horizon - span.end()), links: [] }
   for run in 0..@spans.size {
-    invariant leeway.ceilings.size == @spans.size
+    invariant leeway.is_for(@spans.size)
     invariant every delays: Times {
       if are_delays(delays.all, @spans.size) {
         leeway.admits(delays.all)
@@ -52,8 +56,8 @@ fn Timeline.leeway(self, horizon: Tick) -> Leeway {
 
 // Keeps a run from overlapping the later runs of its action.
 fn Leeway.keep_run_ahead(edit self, timeline: Timeline, run: Size) {
-  proved require run < timeline.spans.size == @ceilings.size
-  claim @ceilings.size == old @ceilings.size
+  proved require run < timeline.spans.size and @is_for(timeline.spans.size)
+  claim @is_for(timeline.spans.size)
   claim every delays: Times {
     if are_delays(delays.all, @ceilings.size) {
       @admits(delays.all)
@@ -72,8 +76,8 @@ fn Leeway.keep_run_ahead(edit self, timeline: Timeline, run: Size) {
 
 // Keeps a run's start or end before the later events that interfere with it.
 fn Leeway.keep_event_ahead(edit self, timeline: Timeline, run: Size, event: Event) {
-  proved require run < timeline.spans.size == @ceilings.size
-  claim @ceilings.size == old @ceilings.size
+  proved require run < timeline.spans.size and @is_for(timeline.spans.size)
+  claim @is_for(timeline.spans.size)
   claim every delays: Times {
     if are_delays(delays.all, @ceilings.size) {
       @admits(delays.all)

@@ -2,6 +2,7 @@
 
 pub module
 
+import ./planner/network { Times }
 import ./planner/numbering { Task }
 import ./planner/scheduling { Schedule }
 import ./planner/search
@@ -34,6 +35,7 @@ pub type NoPlan = search.NoPlan
 pub fn find_plan(problem: Problem, max_states: Size? = none) -> Plan fails InvalidProblem | NoPlan {
   claim (fails InvalidProblem) == not problems.is_valid(problem)
   claim if succeeds { replaying.solves(problem, result.runs(), result.finish) }
+  claim if succeeds { result.is_well_listed(problem.actions) }
 
   // Running late within either kind of slack never breaks the plan. With no deadline, it doesn't
   // put off the finish.
@@ -42,6 +44,14 @@ pub fn find_plan(problem: Problem, max_states: Size? = none) -> Plan fails Inval
     problem.may_slip(result.finish, horizon) and every late: List<Run> {
       if result.has_slack_for(late) { replaying.works_by(problem, late, horizon) }
     }
+  }
+
+  claim if succeeds {
+    every delay: Tick { result.has_slack_for(result.runs(delay)) }
+  }
+
+  claim if succeeds {
+    result.withholds_no_slack(problem, result.runs(), problem.horizon(result.finish))
   }
 
   problems.validate(problem)

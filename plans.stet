@@ -1,5 +1,7 @@
 // What the planner returns.
 
+part proofs/slack
+
 import ./planner/network { Times }
 import ./problems { Action, InvalidProblem, Problem, Tick }
 import ./replaying { Flaw, Leeway, Run }
@@ -53,6 +55,41 @@ internal spec fn Plan.has_slack_for(self, runs: [Run]) -> Bool {
   @has_free_slack_for(runs) or any delay: Tick { @is_put_off_to(runs, delay) }
 }
 
+// Whether the steps are listed by their starts, and each lasts as long as its action.
+internal spec fn Plan.is_well_listed(self, actions: [Action]) -> Bool {
+  (every i in 1..@steps.size { @steps[i - 1].start <= @steps[i].start })
+    and every step in @steps { step.has_its_duration(actions) }
+}
+
+spec fn Step.has_its_duration(self, actions: [Action]) -> Bool {
+  any action in actions { action.name == @action and @end == @start + action.duration }
+}
+
+// Whether these delays are within the total slack, and within the free slack if just one step
+// moves.
+spec fn Plan.covers(self, delays: [Int]) -> Bool {
+  delays.size == @steps.size and every i, step in @steps {
+    delays[i] <= step.total_slack
+      and if every j, delay in delays { j == i or delay == 0 } { delays[i] <= step.free_slack }
+  }
+}
+
+spec fn Plan.total_slacks(self) -> Times {
+  Times { all: @steps.map(step => Int(step.total_slack)) }
+}
+
+// Of all the ways to put the runs off with their events still in order, the slack is the latest.
+internal spec fn Plan.withholds_no_slack(
+  self,
+  problem: Problem,
+  runs: [Run],
+  horizon: Int,
+) -> Bool {
+  replaying.can_put_off(problem, runs, @total_slacks().all, horizon) and every delays: Times {
+    if replaying.can_put_off(problem, runs, delays.all, horizon) { @covers(delays.all) }
+  }
+}
+
 // Checks the runs, and gives each its slack.
 pub fn plan_of(problem: Problem, runs: [Run]) -> Plan fails InvalidProblem | Flaw {
   claim if succeeds {
@@ -65,6 +102,16 @@ pub fn plan_of(problem: Problem, runs: [Run]) -> Plan fails InvalidProblem | Fla
         replaying.works_by(problem, late, problem.horizon(result.finish))
       }
     }
+  }
+
+  claim if succeeds {
+    every step in result.steps {
+      step.has_its_duration(problem.actions) and step.start + step.total_slack <= problems.max_tick
+    }
+  }
+
+  claim if succeeds {
+    result.withholds_no_slack(problem, runs, problem.horizon(result.finish))
   }
 
   finish = replaying.replay(problem, runs)
@@ -81,6 +128,18 @@ pub fn plan_of(problem: Problem, runs: [Run]) -> Plan fails InvalidProblem | Fla
     replaying.late_runs_work(problem, runs, finish, late, delays.all, horizon)
   }
 
+  spec totals = plan.total_slacks()
+  prove leeway.admits(totals.all) and replaying.are_delays(totals.all, runs.size)
+  proof replaying.stays_within_horizon(problem, runs, totals.all, horizon)
+  prove every i, step in plan.steps { step.start + totals.all[i] <= horizon }
+
+  prove every delays: Times {
+    if replaying.can_put_off(problem, runs, delays.all, horizon) { plan.covers(delays.all) }
+  } by {
+    replaying.stays_within_horizon(problem, runs, delays.all, horizon)
+    admitted_delays_are_covered(plan, leeway, delays)
+  }
+
   plan
 }
 
@@ -92,7 +151,11 @@ fn steps_of(actions: [Action], runs: [Run], leeway: Leeway) -> List<Step> fails 
     }
   }
 
-  claim if succeeds { fit_within(result, leeway) }
+  claim if succeeds {
+    every step in result { step.has_its_duration(actions) }
+  }
+
+  claim if succeeds { fit_within(result, leeway) and use_up(result, leeway) }
 
   spans = replaying.spans_of(actions, runs)
   free = network.free_slacks(List.filled(runs.size, 0), leeway.ceilings, leeway.links)
@@ -106,29 +169,4 @@ fn steps_of(actions: [Action], runs: [Run], leeway: Leeway) -> List<Step> fails 
     free_slack: free[i],
     total_slack: total[i],
   })
-}
-
-spec fn fit_within(steps: [Step], leeway: Leeway) -> Bool {
-  steps.size == leeway.ceilings.size
-    and (every i, step in steps { max(step.free_slack, step.total_slack) <= leeway.ceilings[i] })
-    and every link in leeway.links {
-      link.from < steps.size
-        and link.to < steps.size
-        and steps[link.from].free_slack + link.lag <= 0
-        and steps[link.from].total_slack + link.lag <= steps[link.to].total_slack
-    }
-}
-
-spec fn delays_between(runs: [Run], late: [Run]) -> Times {
-  require late.size == runs.size
-
-  Times { all: range_list(0, runs.size).map(i => late[i].start - runs[i].start) }
-}
-
-proof fn slack_is_admitted(plan: Plan, leeway: Leeway, runs: [Run], late: [Run]) {
-  require fit_within(plan.steps, leeway), plan.is_put_off_to(runs, 0), plan.has_slack_for(late)
-
-  spec delays = delays_between(runs, late).all
-  claim replaying.are_delays(delays, runs.size) and replaying.are_put_off(late, runs, delays)
-  claim leeway.admits(delays)
 }
