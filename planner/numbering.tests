@@ -25,3 +25,15 @@ test "a job expires with the last window that it could use" {
   expect Task.new(Problem { ..problem, deadline: 35 }).expiries[..2] == [32, 35]
   expect Task.new(Problem { ..problem, deadline: 25 }).expiries[..2] == [14, 17]
 }
+
+test "a task isn't open-ended if it could run out of time" {
+  problem = Problem { actions: [job("mow", 3)], goal: ["mow done"] }
+  expect Task.new(problem).is_open_ended()
+  expect not Task.new(
+    each(
+      Problem { ..problem, deadline: 1000 },
+      Problem { ..problem, actions: [job("mow", far_future / 1000)] },
+      Problem { ..problem, outside_events: window("day", 0, far_future) },
+    )
+  ).is_open_ended()
+}

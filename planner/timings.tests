@@ -56,3 +56,25 @@ test "the order of unrelated events doesn't matter, but extra work does" {
   expect one.is_as_loose_as(other, none) and other.is_as_loose_as(one, none)
   expect one.is_as_loose_as(longer, none) and not longer.is_as_loose_as(one, none)
 }
+
+// One job is running, whose start can move as far as `latest`, and all can be over at `finish`.
+fn one_running(latest: Int, finish: Int) -> Timing {
+  Timing {
+    origin: Anchor { latest: 0, lags: Map.of_pairs([(gating.finish_gate, finish)]) },
+    starts: Map.of_pairs([(JobId(0), Anchor { latest })]),
+  }
+}
+
+test "a start that can move one tick less is worse, until it reaches the next outside event" {
+  tight = one_running(4, 10)
+  loose = one_running(5, 10)
+  expect loose.is_as_loose_as(tight, none) and loose.is_as_loose_as(tight, 5)
+  expect not tight.is_as_loose_as(loose, none) and not tight.is_as_loose_as(loose, 5)
+  expect tight.is_as_loose_as(loose, 4)
+}
+
+test "after the last outside event, a timing stands in for the same one slid later" {
+  expect one_running(4, 10).is_as_loose_as(one_running(7, 13), none)
+  expect not one_running(4, 10).is_as_loose_as(one_running(8, 13), none)
+  expect not one_running(4, 10).is_as_loose_as(one_running(7, 13), 20)
+}

@@ -40,6 +40,14 @@ test "they agree on such worlds with up to six actions and twelve facts" {
   compare_planted(edit rng, each(5, 6))
 }
 
+// Worlds like these are rare. Each loses its plans if `has_seen_better` is a little too eager.
+test "a state isn't skipped for one that only seems as good" {
+  for (seed, size) in [(9792, 2), (60114, 2), (7132, 3), (59447, 4), (73334, 4)] {
+    var rng = random.new(seed)
+    compare_planted(edit rng, size)
+  }
+}
+
 test "a plan is still found when time is stretched almost to its end" (seed: u64) {
   set_time_limit(120s)
   var rng = random.new(seed)
