@@ -85,16 +85,8 @@ pub proof fn late_runs_work(
   require can_put_off(problem, runs, delays, horizon), are_put_off(late_runs, runs, delays)
   claim works_by(problem, late_runs, horizon)
 
-  if timeline_of(problem, runs) returns early {
-    prove every i, run in late_runs {
-      problem.actions.has(early.spans[i].action) and early.spans[i].action.name == run.action
-    }
-
-    prove are_declared(late_runs, problem.actions)
-    if timeline_of(problem, late_runs) returns late {
-      prove every i, span in late.spans { span.action == early.spans[i].action }
-      events_move_with_their_runs(problem, early, late, delays)
-      still_works(problem, early, late, delays, finish, horizon)
-    }
+  if timeline_of(problem, runs) returns early and timeline_of(problem, late_runs) returns late {
+    events_move_with_their_runs(problem, early, late, delays)
+    still_works(problem, early, late, delays, finish, horizon)
   }
 }

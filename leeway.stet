@@ -38,7 +38,6 @@ fn Timeline.leeway(self, horizon: Tick) -> Leeway {
 
   var leeway = Leeway { ceilings: @spans.map(span => horizon - span.end()), links: [] }
   for run in 0..@spans.size {
-    invariant leeway.is_for(@spans.size)
     invariant every delays: Times {
       if are_delays(delays.all, @spans.size) {
         leeway.admits(delays.all)

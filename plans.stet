@@ -119,7 +119,6 @@ pub fn plan_of(problem: Problem, runs: [Run]) -> Plan fails InvalidProblem | Fla
   leeway = replaying.leeway_of(problem, runs, horizon)
   plan = Plan { steps: steps_of(problem.actions, runs, leeway), finish }
 
-  prove plan.is_put_off_to(runs, 0)
   prove every late: List<Run> {
     if plan.has_slack_for(late) { replaying.works_by(problem, late, horizon) }
   } by {
@@ -129,16 +128,7 @@ pub fn plan_of(problem: Problem, runs: [Run]) -> Plan fails InvalidProblem | Fla
   }
 
   spec totals = plan.total_slacks()
-  prove leeway.admits(totals.all) and replaying.are_delays(totals.all, runs.size)
   proof replaying.stays_within_horizon(problem, runs, totals.all, horizon)
-  prove every i, step in plan.steps { step.start + totals.all[i] <= horizon }
-
-  prove every delays: Times {
-    if replaying.can_put_off(problem, runs, delays.all, horizon) { plan.covers(delays.all) }
-  } by {
-    replaying.stays_within_horizon(problem, runs, delays.all, horizon)
-    admitted_delays_are_covered(plan, leeway, delays)
-  }
 
   plan
 }

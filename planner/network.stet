@@ -41,6 +41,7 @@ pub fn earliest(floors: [Int], links: [Link]) -> List<Int>? {
     spec before = times
     var is_settled = true
     for done, link in links {
+      // This ties the loop to the passes that settling.stet counts.
       invariant times == after_pass(before, links[..done])
       invariant if respects(before, links) { is_settled }
       invariant if is_settled { times == before }

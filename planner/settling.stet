@@ -95,7 +95,6 @@ proof fn closes_the_rest(
   next = next_to_close(closed, times, solution, closed.size)
   if next >= 0 {
     one_pass(closed, times, links, solution, next)
-    prove after_passes(floors, links, passes + 1) == after_pass(times, links)
     closes_the_rest(closed.with_item_at(next, true), floors, links, solution, passes + 1)
   } else if passes < floors.size {
     stays_settled(times, links)

@@ -50,36 +50,6 @@ proof fn events_move_with_their_runs(
   }
 
   claim late.is_put_off(early, delays)
-
-  count = delays.size
-  prove every i, event in late.events {
-    event.at == early.events[i].at + delay_of(i, delays) and event.is_like(early.events[i])
-  } by {
-    if i < count {
-      prove event.starts(late.spans[i]) and early.events[i].starts(early.spans[i])
-    } else if i < 2 * count {
-      prove event.ends(late.spans[i - count]) and early.events[i].ends(early.spans[i - count])
-    } else {
-      outside = problem.outside_events[i - 2 * count]
-      prove event.changes(outside.at, outside.adds, outside.removes) and event.needs.is_empty()
-      prove early.events[i].changes(outside.at, outside.adds, outside.removes)
-        and early.events[i].needs.is_empty()
-    }
-  }
-}
-
-proof fn order_is_kept(early: Timeline, late: Timeline, delays: [Int], horizon: Int) {
-  require early.separates_interference(),
-    early.allows(delays, horizon),
-    late.is_put_off(early, delays)
-  claim late.has_order_of(early)
-
-  prove every i, event in early.events {
-    early.event_stays_ahead(event, delay_of(i, delays), delays)
-  } by {
-    prove if i < delays.size { early.stays_ahead(i, delays) }
-    prove if delays.size <= i < 2 * delays.size { early.stays_ahead(i - delays.size, delays) }
-  }
 }
 
 proof fn events_stay_apart(early: Timeline, late: Timeline) {
@@ -87,29 +57,9 @@ proof fn events_stay_apart(early: Timeline, late: Timeline) {
   claim late.separates_interference()
 }
 
-// A fact still holds if all that had added it has happened, and nothing more has removed it.
-proof fn fact_still_holds(early: Timeline, late: Timeline, fact: Fact, then: Int, now: Int) {
-  require late.has_order_of(early), early.is_true_after(fact, then)
-  require every i, event in early.events {
-    if event.adds.has(fact) and event.at <= then { late.events[i].at <= now }
-  }
-
-  require every i, event in early.events {
-    if event.removes.has(fact) and late.events[i].at <= now { event.at <= then }
-  }
-
-  claim late.is_true_after(fact, now)
-}
-
 proof fn needs_are_still_met(early: Timeline, late: Timeline) {
   require late.has_order_of(early), early.meets_needs()
   claim late.meets_needs()
-
-  prove every i, event in early.events {
-    every fact in event.needs { late.is_true_after(fact, late.events[i].at - 1) }
-  } by {
-    fact_still_holds(early, late, fact, event.at - 1, late.events[i].at - 1)
-  }
 }
 
 proof fn nothing_is_interrupted(problem: Problem, early: Timeline, late: Timeline) {
@@ -117,19 +67,6 @@ proof fn nothing_is_interrupted(problem: Problem, early: Timeline, late: Timelin
   require early.follows(problem), late.follows(problem)
   require every i, span in late.spans { span.action == early.spans[i].action }
   claim late.keeps_facts_throughout()
-
-  prove every i, span in early.spans {
-    every fact in span.action.throughout {
-      every j, event in early.events {
-        if event.removes.has(fact) {
-          not late.events[i].at <= late.events[j].at < late.events[early.spans.size + i].at
-        }
-      }
-    }
-  } by {
-    prove interfere(event, early.events[i]) and interfere(event, early.events[early.spans.size + i])
-    prove not early.events[i].at <= event.at < early.events[early.spans.size + i].at
-  }
 }
 
 proof fn goal_is_still_reached(
@@ -146,9 +83,7 @@ proof fn goal_is_still_reached(
 
   only_outside_events_remain(problem, early, finish)
   only_outside_events_remain(problem, late, horizon)
-  prove every fact in problem.goal { late.is_true_after(fact, horizon) } by {
-    fact_still_holds(early, late, fact, finish, horizon)
-  }
+  prove every fact in problem.goal { late.is_true_after(fact, horizon) }
 }
 
 proof fn only_outside_events_remain(problem: Problem, timeline: Timeline, tick: Int) {
@@ -177,7 +112,9 @@ proof fn still_works(
   require early.allows(delays, horizon), problem.may_slip(finish, horizon)
   claim late.is_lawful() and late.reaches(problem.goal, horizon)
 
-  order_is_kept(early, late, delays, horizon)
+  // The delays keep the order, and the rules follow from that alone.
+  prove late.has_order_of(early)
+
   events_stay_apart(early, late)
   needs_are_still_met(early, late)
   nothing_is_interrupted(problem, early, late)

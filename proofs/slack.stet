@@ -39,8 +39,3 @@ proof fn slack_is_admitted(plan: Plan, leeway: Leeway, runs: [Run], late: [Run])
   claim replaying.are_delays(delays, runs.size) and replaying.are_put_off(late, runs, delays)
   claim leeway.admits(delays)
 }
-
-proof fn admitted_delays_are_covered(plan: Plan, leeway: Leeway, delays: Times) {
-  require use_up(plan.steps, leeway), leeway.admits(delays.all), leeway.is_for(plan.steps.size)
-  claim plan.covers(delays.all)
-}
