@@ -71,17 +71,25 @@ The plan meets the deadline, but isn't always the shortest. For a shorter one, s
 
 In bench/main.stet, a job shop of 1,000 actions takes about a second, and choosing 150 delivery steps from 4,000 actions takes about four. Time grows at least with the square of the number of events, so waiting through 1,000 outside events takes 0.1 s, and 10,000 take 15 s.
 
-Planning is exponential at worst, most of all when there's no plan or the deadline is very tight. A few dozen actions can then be too many, so pass `max_states`. A state usually takes a kilobyte or two, and more in a large problem.
+Planning is exponential at worst, most of all when there's no plan or the deadline is very tight. A few dozen actions can then be too many, and so can a dozen that nearly all interfere with each other, so pass `max_states`. A state usually takes a kilobyte or two, and more in a large problem.
 
 ## What's proved and what's tested
 **Proved**, for calls that return:
+- Both calls fail with an `InvalidProblem` just when two actions share a name, one end of an action adds and removes the same fact, a start removes a fact that its action needs throughout, or outside events add and remove a fact at one tick (problems.stet).
 - For a valid problem, `replay` accepts exactly the plans that obey the rules above, and returns their finish (rules.stet). In such a plan, each action has what it needs at its start, at its end and at every tick in between.
-- The times that the scheduler's solver returns keep all the gaps that it was given, and its earliest times are the earliest that do. Using either kind of slack keeps those gaps too (planner/network.stet). Choosing the gaps, and turning the times into steps, is only tested.
+- **Slack is safe.** A plan from `find_plan` still works as `plan.runs(delay)`, for any delay. It also works if each step uses any part of its free slack, whatever the others do with theirs. Either way it finishes by the deadline, or with no deadline, by `plan.finish`. Mixing the two kinds of slack isn't covered.
+- **No slack is held back.** No step could be given more of either kind, as long as interfering events and repeats of an action keep their order, and every step ends in time. That means by the deadline, or with none by the finish, and before a later outside event undoes the goal (lateness.stet). Another order might leave more.
+- Steps are listed by their starts, and each one's `end` is its start plus its action's duration.
+- The scheduler's solver returns the earliest or the latest times that keep the gaps it was given, and finds none only if those contradict each other (planner/network.stet).
 
-**Checked on every call:** `find_plan` replays its plan, once on time and once with all its total slack used. It would panic rather than return a plan that failed.
+Nothing is proved about the search, or about how its answer becomes start times. Nor is it proved that a call returns, and doesn't panic or run forever.
 
-**Only tested**, on examples and against a model that tries every choice at every tick of small random problems:
-- The search ends, and says `:impossible` only when there's no plan.
-- A plan still works with smaller delays, or with its free slack used.
+**Checked on every call:** `find_plan` replays its plan on time, which also gives its `finish`. It would panic rather than return a plan that failed. The proofs about slack start from that check.
 
-Refusing invalid problems, and the details in a `Flaw`, are tested by examples alone.
+**Only tested:**
+- The search ends, passes that check, and says `:impossible` only when there's no plan.
+  - It's compared with a model that tries every choice at every tick, on random problems of up to 6 actions and 12 facts. Many have shuffled lists, facts that are named twice, or outside events that share a tick.
+  - Problems of up to 16 actions and 32 facts are built around a known plan, and must never be called impossible, though the search may give up. Small ones must still be solved when their times are stretched almost to 2^60.
+  - Anything larger is tested by examples alone.
+- Each step starts as early as its order allows. That's compared with the same model.
+- `max_states`, and the details in an `InvalidProblem` or a `Flaw`, are tested by examples alone.

@@ -62,7 +62,13 @@ internal fn Action.start_needs(self) -> List<Fact> {
 internal fn Action.end_needs(self) -> List<Fact> { @at_end.needs + @throughout }
 
 // The last tick that a plan may use.
-internal fn Problem.last_tick(self) -> Tick { @deadline else max_tick }
+internal fn Problem.last_tick(self) -> Tick {
+  claim every tick: Tick {
+    (tick > result) == (@deadline is some(deadline) and tick > deadline)
+  }
+
+  @deadline else max_tick
+}
 
 // A plan's finish may slip to the deadline, but not as far as an outside event that undoes the
 // goal. With no deadline, it may not slip at all.

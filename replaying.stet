@@ -1,4 +1,5 @@
-// Judges a list of timed actions by the rules. It knows nothing of how plans are found.
+// Judges a list of timed actions by the rules, and says how late they can run. It knows nothing of
+// how plans are found.
 
 part lateness, leeway, rules, proofs/same_order
 
