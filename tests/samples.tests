@@ -25,3 +25,14 @@ pub fn window(fact: Str, opens: Tick, closes: Tick) -> List<OutsideEvent> {
 pub fn pouring(hold: Length) -> Problem {
   Problem { actions: [holder("hold", hold, "open"), job("pour", 5, ["open"])], goal: ["pour done"] }
 }
+
+// An action that lights a lamp as it starts, and needs it in order to end, which puts it out. Two
+// of them can keep each other going forever, each lighting the lamp for the other's end.
+pub fn watch(name: Str, duration: Length) -> Action {
+  Action {
+    name,
+    duration,
+    at_start: Endpoint { adds: ["lit"] },
+    at_end: Endpoint { needs: ["lit"], adds: ["{name} done"], removes: ["lit"] },
+  }
+}
