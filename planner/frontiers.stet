@@ -9,6 +9,8 @@ pub data Move { from: Size, event: EventId }
 
 // The lowest rank is tried first, and the first field counts most.
 pub data Rank {
+  // The loops on the route to the move, in a search that shuns them, and otherwise 0.
+  loops: Size,
   // A state that shows nothing new can wait, or we'd try every mix of moves that don't matter.
   is_familiar: Bool,
   // These two are the estimate for the state that the move is from.

@@ -22,7 +22,13 @@ NoPlan is Shown {
   }
 }
 
-data State { situation: Situation, timing: Timing, arrival: Move? }
+data State {
+  situation: Situation,
+  timing: Timing,
+  arrival: Move?,
+  // How many times the route here came back to a situation that it had already been in.
+  loops: Size = 0,
+}
 
 type Search {
   task: read Task,
@@ -30,11 +36,14 @@ type Search {
   is_open_ended: Bool,
   // For each event, some ticks that are added to its time when its moves are ranked.
   handicaps: List<Int>,
+  // Whether routes with fewer loops are tried first, however far they seem from the goal.
+  shuns_loops: Bool,
   // The first state, until it has been visited.
   root: State?,
   states: List<State> = [],
   by_situation: Map<SituationKey, List<Size>> = Map(),
   frontier: Frontier = Frontier.new(),
+  has_looped: Bool = false,
 }
 
 data Budget { limit: Size?, spent: Size = 0 }
@@ -42,12 +51,19 @@ data Budget { limit: Size?, spent: Size = 0 }
 // One search runs to the end, so it finds a sequence if there is one. But under a tight deadline,
 // it can take very long to undo an early mistake. So it takes turns with short searches, which
 // start afresh and try the moves in another order.
+//
+// It can also be drawn into a loop of jobs that keep each other going, which lasts until some far
+// tick and always seems near the goal. So once it has looped, a search that shuns loops takes turns
+// too. That one can't replace it, since it's slow to find a plan that needs them.
 pub fn find_sequence(task: Task, max_states: Size?) -> List<EventId> fails NoPlan {
   gates = Gates.new(task)
   var budget = Budget { limit: max_states }, rng = random.new(0)
-  var thorough = Search.new(task, gates, List.filled(task.events.size, 0))
+  no_handicaps = List.filled(task.events.size, 0)
+  var thorough = Search.new(task, gates, no_handicaps)
+  var direct = Search.new(task, gates, no_handicaps, shuns_loops: true)
   loop {
     if thorough.take_turn(edit budget) is some(sequence) { return sequence }
+    if thorough.has_looped and direct.take_turn(edit budget) is some(sequence) { return sequence }
 
     var probe = Search.new(task, gates, random_handicaps(task, edit rng))
     if probe.take_turn(edit budget) is some(sequence) { return sequence }
@@ -60,9 +76,14 @@ fn random_handicaps(task: Task, edit rng: Rng) -> List<Int> {
   List.filled_by(task.events.size, _ => rng.below(spread))
 }
 
-fn Search.new(task: Task, gates: Gates, take handicaps: List<Int>) -> Search {
+fn Search.new(
+  task: Task,
+  gates: Gates,
+  take handicaps: List<Int>,
+  shuns_loops: Bool = false,
+) -> Search {
   root = State { situation: Situation.new(task), timing: Timing.new(), arrival: none }
-  Search { task, gates, is_open_ended: task.is_open_ended(), handicaps, root }
+  Search { task, gates, is_open_ended: task.is_open_ended(), handicaps, shuns_loops, root }
 }
 
 // Returns none if the turn ends first. It's long enough to play each event and make as many
@@ -93,12 +114,18 @@ fn Search.expand(edit self, take state: State) {
   estimate =
     estimates.estimate(@task, @gates, state.situation, forecast, state.timing.finish()) else return
 
+  if @has_come_back(state) {
+    state.loops += 1
+    @has_looped = true
+  }
+
   from = @states.size
   is_familiar = not @frontier.note_progress(state.situation, estimate.work)
   for id, event in @task.events {
     if not state.situation.allows(@task, id) { continue }
     time = forecast.time_of(@task, id) else continue
     rank = Rank {
+      loops: if @shuns_loops { state.loops } else { 0 },
       is_familiar,
       work: estimate.work,
       finish: estimate.finish,
@@ -128,7 +155,7 @@ fn Search.follow(self, move: Move) -> State? {
   timing = try parent.timing.after(@task, @gates, move.event, parent.situation.next_outside)
   var situation = parent.situation
   situation.apply(@task, move.event)
-  State { situation, timing, arrival: move }
+  State { situation, timing, arrival: move, loops: parent.loops }
 }
 
 // It isn't enough that the facts match, since this route to them may leave more time.
@@ -141,6 +168,18 @@ fn Search.has_seen_better(self, state: State) -> Bool {
     (is_in_no_hurry and timing.can_catch_up_with(state.timing))
       or timing.is_as_loose_as(state.timing, pending)
   })
+}
+
+// Whether the route to this state has been through its situation before.
+fn Search.has_come_back(self, state: State) -> Bool {
+  var arrival = state.arrival
+  while arrival is some(move) {
+    earlier = @states[move.from]
+    if earlier.situation == state.situation { return true }
+    arrival = earlier.arrival
+  }
+
+  false
 }
 
 fn Search.sequence_to(self, state: State) -> List<EventId> {

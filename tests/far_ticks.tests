@@ -1,6 +1,6 @@
 // The work of finding a plan shouldn't depend on how far off the problem's other ticks are.
 
-import overlap { OutsideEvent, Problem, Tick }
+import overlap { Action, Endpoint, OutsideEvent, Problem, Tick }
 import random { Rng }
 import ./model { Activity, Change, Facts, World }
 import ./samples { job, watch }
@@ -26,6 +26,23 @@ test "a short plan is found, whatever else happens long after it" {
       expect overlap.find_plan(problem, max_states: 30_000) succeeds
     }
   }
+}
+
+// The first watch has to begin at once, and the lamp can't be left until someone else lights it.
+test "jobs keep each other going when they have to, among others that don't" {
+  first = Action { ..watch("first", 5), at_start: Endpoint { needs: ["early"] } }
+  chores = List.filled_by(10, i => job("chore {i}", 5 + i))
+  problem = Problem {
+    initial: ["early"],
+    actions: [first, watch("a", 10), watch("b", 10)] + chores,
+    outside_events: [
+      OutsideEvent { at: 1, removes: ["early"] },
+      OutsideEvent { at: 200, adds: ["lit"] },
+    ],
+    goal: chores.map(chore => "{chore.name} done") + ["first done"],
+  }
+
+  expect overlap.find_plan(problem, max_states: 10_000).finish == 201
 }
 
 // Each start supplies what some end uses up, so jobs can often keep each other going. They share
