@@ -55,3 +55,10 @@ test "with no deadline, a goal is ruled out without trying every timing" {
   problem.goal.extend(["van 0 at 0", "van 0 at 1"])
   expect overlap.find_plan(problem, max_states: 30_000) fails :impossible
 }
+
+test "a hundred pours, each with a valve of its own, are planned without a detour for each" {
+  pours = List.filled_by(100, i => job("pour {i}", 5, ["open {i}"]))
+  holds = List.filled_by(100, i => holder("hold {i}", 8, "open {i}"))
+  problem = Problem { actions: pours + holds, goal: pours.map(pour => "{pour.name} done") }
+  expect overlap.find_plan(problem, max_states: 500).finish == 8
+}
