@@ -1,6 +1,7 @@
 // Problems that are far too large to search blindly. Each limit is a few times what it takes.
 
-import overlap { Problem }
+import overlap { Action, Problem }
+import random { Rng }
 import ../bench/workloads { cellar, deliveries, due_dates, job_shop, shifts }
 import ./samples { holder, job }
 
@@ -61,4 +62,37 @@ test "a hundred pours, each with a valve of its own, are planned without a detou
   holds = List.filled_by(100, i => holder("hold {i}", 8, "open {i}"))
   problem = Problem { actions: pours + holds, goal: pours.map(pour => "{pour.name} done") }
   expect overlap.find_plan(problem, max_states: 500).finish == 8
+}
+
+// No mistake is possible here, so the search should take about one state for each start and end.
+test "work that shares nothing takes states in proportion to its size" (seed: u64) {
+  set_time_limit(120s)
+  var rng = random.new(seed)
+  count = rng.between(5, 12)
+  problem = Problem {
+    actions: List.filled_by(count, i => held_job("job {i}", edit rng)).flat_map(actions => actions),
+    goal: List.filled_by(count, i => "job {i} done"),
+  }
+
+  expect overlap.find_plan(problem, max_states: 3 * problem.actions.size) succeeds
+}
+
+// Returns a job and a few holds. Each is needed by the job or by an earlier hold, at its start, at
+// its end or throughout.
+fn held_job(name: Str, edit rng: Rng) -> List<Action> {
+  var actions: List<Action> = [job(name, rng.between(1, 9))]
+  for i in 0..rng.between(1, 3) {
+    fact = "{name}, valve {i}"
+    edit user = actions[rng.below(actions.size)]
+    match rng.below(3) {
+      0 => user.at_start.needs.push(fact)
+      1 => user.at_end.needs.push(fact)
+      else => user.throughout.push(fact)
+    }
+
+    duration = user.duration + rng.between(2, 5)
+    actions.push(holder("hold {fact}", duration, fact))
+  }
+
+  actions
 }
