@@ -51,6 +51,13 @@ pub fn estimate(
   found
 }
 
+// Whether the event removes a fact that's needed by another, which itself seems to be needed.
+pub fn Estimate.is_set_back_by(self, task: Task, gates: Gates, id: EventId) -> Bool {
+  task.events[id].removes.any(fact => {
+    gates.waiters[gating.need_gate(task, fact)].any(other => other != id and @events.has(other))
+  })
+}
+
 data Offer { cost: Int, time: Int, event: EventId }
 
 Offer is Ordered

@@ -16,8 +16,10 @@ pub data Rank {
   // These two are the estimate for the state that the move is from.
   work: Size,
   finish: Int,
-  // Ends come first, since each running job makes a state costlier. Jobs that don't interfere will
-  // still be scheduled side by side.
+  // A valve shouldn't be closed while a pour still needs it, unless nothing else works.
+  ends_too_soon: Bool,
+  // Other ends come first, since each running job makes a state costlier. Jobs that don't interfere
+  // will still be scheduled side by side.
   opens_more: Bool,
   // Then comes the event that can happen soonest, and of those, the most urgent.
   time: Int,

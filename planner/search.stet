@@ -129,6 +129,7 @@ fn Search.expand(edit self, take state: State) {
       is_familiar,
       work: estimate.work,
       finish: estimate.finish,
+      ends_too_soon: event.kind is :end(_) and estimate.is_set_back_by(@task, @gates, id),
       opens_more: event.kind is not :end(_),
       time: time + @handicaps[id],
       expiry: @task.expiries[id],
