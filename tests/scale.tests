@@ -3,7 +3,7 @@
 import overlap { Action, Problem }
 import random { Rng }
 import ../bench/workloads { cellar, deliveries, due_dates, job_shop, shifts }
-import ./samples { holder, job }
+import ./samples { holder, job, window }
 
 test "every match is used to the full" {
   expect overlap.find_plan(cellar(10, 20), max_states: 300).steps.size == 30
@@ -49,6 +49,17 @@ test "one pour among many that's too long for any hold is noticed at once" {
   cramped = Problem { actions: pours + [holder("hold", 21, "open")], goal }
   expect overlap.find_plan(roomy, max_states: 300).finish == 22
   expect overlap.find_plan(cramped, max_states: 1) fails :impossible
+}
+
+test "one job among several that's too long for any shift is noticed at once" {
+  actions = List.filled_by(8, i => job("job {i}", 5 + i, ["day"])) + [job("long", 600, ["day"])]
+  problem = Problem {
+    actions,
+    outside_events: window("day", 540, 1020) + window("day", 1980, 2460),
+    goal: actions.map(action => "{action.name} done"),
+  }
+
+  expect overlap.find_plan(problem, max_states: 1) fails :impossible
 }
 
 test "with no deadline, a goal is ruled out without trying every timing" {
