@@ -1,8 +1,9 @@
 // Problems that are far too large to search blindly. Each limit is a few times what it takes.
 
-import overlap { Action, Problem }
+import overlap { Action, Problem, Tick }
 import random { Rng }
 import ../bench/workloads { cellar, deliveries, due_dates, job_shop, shifts }
+import ./model { Activity, Change, Facts, World }
 import ./samples { holder, job, window }
 
 test "every match is used to the full" {
@@ -60,6 +61,35 @@ test "one job among several that's too long for any shift is noticed at once" {
   }
 
   expect overlap.find_plan(problem, max_states: 1) fails :impossible
+}
+
+test "a job is ruled out at once just when it fits in none of its windows" (seed: u64) {
+  var rng = random.new(seed)
+  for _ in 0..20 {
+    world = world_of_windows(edit rng)
+    if world.soonest_finish() is none {
+      expect overlap.find_plan(world.problem(), max_states: 1) fails :impossible
+    } else {
+      expect overlap.find_plan(world.problem()) succeeds
+    }
+  }
+}
+
+// One job needs a fact throughout, which only the initial facts and outside events provide.
+fn world_of_windows(edit rng: Rng) -> World {
+  activity = Activity {
+    duration: rng.between(1, 9),
+    first: Change {},
+    during: 1,
+    last: Change { adds: 2 },
+  }
+
+  outside = List.filled_by(rng.below(9), i => {
+    (4 * i + rng.below(4), if rng.chance(0.5) { Change { adds: 1 } } else { Change { removes: 1 } })
+  })
+
+  deadline: Tick? = if rng.chance(0.5) { rng.between(1, 40) } else { none }
+  World { initial: Facts(rng.below(2)), activities: [activity], outside, goal: 2, deadline }
 }
 
 test "with no deadline, a goal is ruled out without trying every timing" {
