@@ -160,22 +160,10 @@ fn find_expiries(jobs: [Job], events: [Event], fact_count: Size, last_tick: Tick
   expiries
 }
 
-// A job can't run if it outlasts every job that could hold a fact for it. That's an easy mistake to
-// make, and the search would only find it out by trying everything else.
+// A job can't run if it outlasts every job or window that could hold a fact for it. That's an easy
+// mistake to make, and the search would only find it out by trying everything else.
 fn Task.rule_out_overlong_jobs(edit self) {
-  var longest_holds =
-    List.filled_by(@fact_count, fact => if @initial.has(fact) { Int.max_value() } else { 0 })
-  for event in @events {
-    for fact in event.adds {
-      hold = match event.kind {
-        :start(job) if @events[end_of(job)].removes.has(fact) => Int(@jobs[job].duration)
-        else => Int.max_value()
-      }
-
-      longest_holds[fact] = max(longest_holds[fact], hold)
-    }
-  }
-
+  longest_holds = @longest_holds()
   for id, job in @jobs {
     for fact in job.throughout {
       // The hold has to start a tick sooner, and end a tick later.
@@ -184,4 +172,28 @@ fn Task.rule_out_overlong_jobs(edit self) {
       }
     }
   }
+}
+
+// For each fact, the most ticks from an event that adds it until it's certain to be lost. The
+// initial facts count as added at tick -1, and every fact as lost once the last tick is over.
+fn Task.longest_holds(self) -> List<Int> {
+  var longest = List.filled(@fact_count, 0), lost_at = List.filled(@fact_count, @last_tick + 1)
+  for _, event in reverse @events {
+    for fact in event.adds {
+      hold = match event.kind {
+        :outside(tick) => lost_at[fact] - tick
+        :start(job) if @events[end_of(job)].removes.has(fact) => Int(@jobs[job].duration)
+        else => Int.max_value()
+      }
+
+      longest[fact] = max(longest[fact], hold)
+    }
+
+    if event.kind is :outside(tick) {
+      for fact in event.removes { lost_at[fact] = min(lost_at[fact], tick) }
+    }
+  }
+
+  for fact in @initial.list() { longest[fact] = max(longest[fact], lost_at[fact] + 1) }
+  longest
 }

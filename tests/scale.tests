@@ -63,16 +63,30 @@ test "one job among several that's too long for any shift is noticed at once" {
   expect overlap.find_plan(problem, max_states: 1) fails :impossible
 }
 
-test "a job is ruled out at once just when it fits in none of its windows" (seed: u64) {
+test "a job is ruled out at once if it's too long for all of its windows" (seed: u64) {
   var rng = random.new(seed)
   for _ in 0..20 {
     world = world_of_windows(edit rng)
-    if world.soonest_finish() is none {
+    if without_idle_events(world).soonest_finish() is none {
       expect overlap.find_plan(world.problem(), max_states: 1) fails :impossible
+    } else if world.soonest_finish() is none {
+      expect overlap.find_plan(world.problem()) fails :impossible
     } else {
       expect overlap.find_plan(world.problem()) succeeds
     }
   }
+}
+
+// An event that changes nothing leaves the windows as they are, but can still be in a job's way.
+fn without_idle_events(world: World) -> World {
+  var facts = world.initial, outside = List<(Int, Change)>()
+  for (at, change) in world.outside {
+    after = (facts & ~change.removes) | change.adds
+    if after != facts { outside.push((at, change)) }
+    facts = after
+  }
+
+  World { ..world, outside }
 }
 
 // One job needs a fact throughout, which only the initial facts and outside events provide.
