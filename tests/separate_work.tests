@@ -1,12 +1,18 @@
 // Work that has nothing to do with the rest shouldn't make the rest any harder to plan.
 
-import overlap { OutsideEvent, Problem }
+import overlap { Length, OutsideEvent, Problem }
+import random
+import ./model { Change, Facts, World, random_world }
+import ./planting { planted_world }
+import ./rewording { jumbled }
 import ./samples { job }
 
-// Adds twelve short jobs to the goal.
-fn with_chores(take problem: Problem) -> Problem {
-  for i in 0..12 {
-    problem.actions.push(job("chore {i}", 1))
+// Adds some jobs to the goal. They all need a fact, which no action changes.
+fn with_chores(take problem: Problem, count: Size = 12, duration: Length = 1) -> Problem {
+  problem.initial.push("day")
+  problem.outside_events.push(OutsideEvent { at: 1000, removes: ["day"] })
+  for i in 0..count {
+    problem.actions.push(job("chore {i}", duration, ["day"]))
     problem.goal.push("chore {i} done")
   }
 
@@ -27,4 +33,49 @@ test "chores don't hide that a job has to start a little later" {
   }
 
   expect overlap.find_plan(with_chores(problem), max_states: 1000).finish == 7
+}
+
+test "a problem is still settled, one way or the other, beside a dozen chores" {
+  set_time_limit(120s)
+  var rng = random.new(each(0..10))
+  for _ in 0..30 {
+    var world = if rng.chance(0.5) {
+      random_world(edit rng)
+    } else {
+      planted_world(edit rng, 3).world
+    }
+
+    // A goal that's undone from outside ties the work together, since it all has to be over by
+    // then.
+    for (_, change) in copy world.outside { world.goal &= ~change.removes }
+
+    expect_answer(has_plan_that_lasts(world, 1), with_chores(world.problem()), max_states: 30_000)
+  }
+}
+
+test "the goal has to hold when the last of the work is over" (seed: u64) {
+  set_time_limit(120s)
+  var rng = random.new(seed)
+  for _ in 0..20 {
+    world = random_world(edit rng)
+    duration = rng.between(1, 15)
+    problem = jumbled(with_chores(world.problem(), 1, duration), edit rng)
+    expect_answer(has_plan_that_lasts(world, duration), problem)
+  }
+}
+
+// Whether the world's goal can hold at this tick or later.
+fn has_plan_that_lasts(take world: World, tick: Int) -> Bool {
+  time_is_up: Facts = 1 << 31
+  world.outside.push((tick, Change { adds: time_is_up }))
+  world.goal |= time_is_up
+  world.soonest_finish() is not none
+}
+
+fn expect_answer(has_plan: Bool, problem: Problem, max_states: Size? = none) {
+  if has_plan {
+    expect overlap.find_plan(problem, max_states) succeeds
+  } else {
+    expect overlap.find_plan(problem, max_states) fails :impossible
+  }
 }
