@@ -3,10 +3,8 @@
 pub module
 
 import ./planner/network { Times }
-import ./planner/numbering { Task }
-import ./planner/scheduling { Schedule }
+import ./planner/planning
 import ./planner/search
-import ./planner/trimming
 import ./plans
 import ./problems
 import ./replaying
@@ -55,10 +53,7 @@ pub fn find_plan(problem: Problem, max_states: Size? = none) -> Plan fails Inval
   }
 
   problems.validate(problem)
-  task = Task.new(problem)
-  sequence = search.find_sequence(task, max_states)
-  schedule = Schedule.new(task, trimming.trim(task, sequence))
-  runs = schedule.earliest_runs(task).sorted_by(run => run.start)
+  runs = planning.find_runs(problem, max_states).sorted_by(run => run.start)
   plans.plan_of(problem, runs) catch _ {
     panic("the planner broke a rule, which is a bug in this package")
   }

@@ -104,7 +104,7 @@ fn number(edit ids: Map<Fact, FactId>, facts: [Fact]) -> List<FactId> {
 }
 
 // Nothing needs a fact to be absent, so an action only helps if it adds one that's wanted.
-fn useful_actions(problem: Problem) -> List<Action> {
+pub fn useful_actions(problem: Problem) -> List<Action> {
   var providers = Map<Fact, List<Size>>()
   for index, action in problem.actions {
     for fact in action.at_start.adds + action.at_end.adds {

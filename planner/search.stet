@@ -46,7 +46,8 @@ type Search {
   has_looped: Bool = false,
 }
 
-data Budget { limit: Size?, spent: Size = 0 }
+// How many states all the searches for one plan may try, and have tried.
+pub data Budget { limit: Size?, spent: Size = 0 }
 
 // One search runs to the end, so it finds a sequence if there is one. But under a tight deadline,
 // it can take very long to undo an early mistake. So it takes turns with short searches, which
@@ -55,9 +56,9 @@ data Budget { limit: Size?, spent: Size = 0 }
 // It can also be drawn into a loop of jobs that keep each other going, which lasts until some far
 // tick and always seems near the goal. So once it has looped, a search that shuns loops takes turns
 // too. That one can't replace it, since it's slow to find a plan that needs them.
-pub fn find_sequence(task: Task, max_states: Size?) -> List<EventId> fails NoPlan {
+pub fn find_sequence(task: Task, edit budget: Budget) -> List<EventId> fails NoPlan {
   gates = Gates.new(task)
-  var budget = Budget { limit: max_states }, rng = random.new(0)
+  var rng = random.new(0)
   no_handicaps = List.filled(task.events.size, 0)
   var thorough = Search.new(task, gates, no_handicaps)
   var direct = Search.new(task, gates, no_handicaps, shuns_loops: true)
@@ -68,6 +69,13 @@ pub fn find_sequence(task: Task, max_states: Size?) -> List<EventId> fails NoPla
     var probe = Search.new(task, gates, random_handicaps(task, edit rng))
     if probe.take_turn(edit budget) is some(sequence) { return sequence }
   }
+}
+
+// Gives the search just its first turn, which is enough for an easy problem.
+pub fn try_briefly(task: Task, edit budget: Budget) -> List<EventId>? fails NoPlan {
+  gates = Gates.new(task)
+  var search = Search.new(task, gates, List.filled(task.events.size, 0))
+  search.take_turn(edit budget)
 }
 
 // A job's duration gives them a scale that suits the problem.

@@ -30,8 +30,8 @@ test "a short plan is found, whatever else happens long after it" {
 
 // The first watch has to begin at once, and the lamp can't be left until someone else lights it.
 test "jobs keep each other going when they have to, among others that don't" {
-  first = Action { ..watch("first", 5), at_start: Endpoint { needs: ["early"] } }
-  chores = List.filled_by(10, i => job("chore {i}", 5 + i))
+  first = Action { ..watch("first", 5), at_start: Endpoint { needs: ["early"], adds: ["begun"] } }
+  chores = List.filled_by(10, i => job("chore {i}", 5 + i, ["begun"]))
   problem = Problem {
     initial: ["early"],
     actions: [first, watch("a", 10), watch("b", 10)] + chores,
