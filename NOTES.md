@@ -5,13 +5,15 @@
 - **May an action overlap itself?** We say no, though it may run again from the tick at which it ends. Otherwise even a tiny problem could take too long to refuse. To bake in two ovens at once, declare an action for each.
 - **Does the goal have one deadline, or one for each fact?** We say one, which is optional. A part that's due sooner is written as an outside event that removes a fact which that part needs.
 - **Does the goal have to last until the deadline?** We say no. It's reached at the first tick when every action has ended and all its facts hold, even if an outside event undoes it later.
+- **May total slack ask for an earlier step to have started late?** We say yes, as a pour can only be late if its hold is too. So total slack is for choosing times in advance. The alternative is a smaller slack that can still be used once the earlier steps have begun.
+- **Should `max_states` have a default?** We say no, so that a call never gives up unless it's asked to. But then a problem of three to twelve actions, of the kinds under Speed in README.md, can run until memory is gone.
 
 ## Rules that must always hold
 1. An action has the facts that it needs when it starts and when it ends.
 2. A fact that's needed throughout an action holds for its whole duration.
 3. Events that interfere never share an instant.
 4. Every action that's started ends, and replaying the plan reaches the goal by its deadline.
-5. Running late within the slack that I was given never breaks the plan.
+5. Running late within my free slack, or putting the plan off as `plan.runs(delay)` does, never breaks it.
 6. I'm only told that there's no plan when there is none.
 
 ## Other rules that a user would notice

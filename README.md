@@ -58,7 +58,7 @@ The first two fail with an `InvalidProblem` if two actions share a name, or if a
 - **A fact that's needed throughout** is needed by the start and the end too, though the start may add it and the end may remove it. So a pour of 5 ticks needs a hold of at least 7.
 - **The finish** is the first tick at which every action has ended and all the goal's facts hold. It's no later than the deadline.
 
-Each step has two kinds of slack. It can start up to `free_slack` ticks late with no other step moving. It can start up to `total_slack` ticks late if the others are put off too, as `plan.runs(delay)` does. Slack runs up to the deadline, or with no deadline, up to the finish.
+Each step has two kinds of slack. It can start up to `free_slack` ticks late with no other step moving. It can start up to `total_slack` ticks late if the others are put off too, as `plan.runs(delay)` does. Those may include steps that start before it: in the example, a late pour needs a late hold. So once a plan is under way, rely on free slack. The two kinds can't be added together. Slack runs up to the deadline, or with no deadline, up to the finish.
 
 | To say that | Write |
 |-|-|
@@ -69,9 +69,12 @@ Each step has two kinds of slack. It can start up to `free_slack` ticks late wit
 ## Speed
 The plan meets the deadline, but isn't always the shortest. For a shorter one, set an earlier deadline.
 
-In bench/main.stet, a job shop of 1,000 actions takes about a second, and choosing 150 delivery steps from 4,000 actions takes about four. Time grows at least with the square of the number of events, so waiting through 1,000 outside events takes 0.1 s, and 10,000 take 15 s.
+In bench/main.stet, a job shop of 1,000 actions takes about a second, and choosing 150 delivery steps from 4,000 actions takes about four. Time grows at least with the square of the number of events, so waiting through 1,000 outside events takes 0.1 s, and 10,000 take 15 s. Those that come after the finish cost less, but 70,000 still take half a minute. It grows with the cube of the number of actions that run at once, so 100 pours with a valve each take under a second, and 200 take four.
 
-Planning is exponential at worst, most of all when there's no plan or the deadline is very tight. A few dozen actions can then be too many, and so can a dozen that nearly all interfere with each other, so pass `max_states`. A state usually takes a kilobyte or two, and more in a large problem.
+Planning is exponential at worst, so pass `max_states`. A state usually takes a kilobyte or two, and more in a large problem. These can each need over 100,000 states:
+- **There's no plan, or the deadline is very tight.** A dozen jobs on one machine can be too many.
+- **An early choice turns out to be wrong much later.** Ten actions can then be too many, even with no deadline. Work that shares no changing facts with the rest is planned separately, and doesn't count.
+- **Jobs can keep each other going, each starting so that another can end, and there's no plan.** The search follows them all the way to the next outside event, however far off that is.
 
 ## What's proved and what's tested
 **Proved**, for calls that return:
@@ -90,6 +93,7 @@ Nothing is proved about the search, or about how its answer becomes start times.
 - The search ends, passes that check, and says `:impossible` only when there's no plan.
   - It's compared with a model that tries every choice at every tick, on random problems of up to 6 actions and 12 facts. Many have shuffled lists, facts that are named twice, or outside events that share a tick.
   - Problems of up to 16 actions and 32 facts are built around a known plan, and must never be called impossible, though the search may give up. Small ones must still be solved when their times are stretched almost to 2^60.
+  - Small problems must still be solved beside a very late outside event or a very long job, and get the right answer beside a dozen unrelated jobs.
   - Anything larger is tested by examples alone.
 - Each step starts as early as its order allows. That's compared with the same model.
 - `max_states`, and the details in an `InvalidProblem` or a `Flaw`, are tested by examples alone.
