@@ -74,7 +74,7 @@ In bench/main.stet, a job shop of 1,000 actions takes about a second, and choosi
 Planning is exponential at worst, so pass `max_states`. A state usually takes a kilobyte or two, and more in a large problem. These can each need over 100,000 states:
 - **There's no plan, or the deadline is very tight.** A dozen jobs on one machine can be too many.
 - **An early choice turns out to be wrong much later.** Ten actions can then be too many, even with no deadline. Work that shares no changing facts with the rest is planned separately, and doesn't count.
-- **Jobs can keep each other going, each starting so that another can end, and there's no plan.** The search follows them all the way to the next outside event, however far off that is.
+- **Jobs can keep each other going, each starting so that another can end, and there's no plan.** The search follows them all the way to the next outside event or the end of a long job, however far off that is.
 
 ## What's proved and what's tested
 **Proved**, for calls that return:
