@@ -30,7 +30,7 @@ fn main() {
     deadline: 20,
   }
 
-  plan = overlap.find_plan(problem, max_states: 100_000)
+  plan = overlap.find_plan(problem)
   for step in plan.steps {
     Console.print("{step.action}: {step.start} to {step.end}, slack {step.total_slack}")
   }
@@ -45,7 +45,7 @@ demo/main.stet is a longer example, which draws its plan. Build it with `stet bu
 ## The calls
 | Call | What it does |
 |-|-|
-| `find_plan(problem, max_states)` | Returns a `Plan`, with its `steps` and its `finish`. It fails with `:impossible` if there's no plan, or with `:gave_up` once it has tried `max_states` states. If you leave that out, there's no limit. |
+| `find_plan(problem, max_states)` | Returns a `Plan`, with its `steps` and its `finish`. It fails with `:impossible` if there's no plan, or with `:gave_up` once it has tried `max_states` states. If you leave that out, it's 100,000. Pass `none` for no limit. |
 | `replay(problem, runs)` | Checks a plan that you wrote or changed. It returns the finish, or fails with a `Flaw` that says what went wrong. |
 | `plan.runs(delay)` | Returns the steps in the form that `replay` takes. With a `delay`, each starts that much later, or as late as its total slack allows. |
 
@@ -71,7 +71,7 @@ The plan meets the deadline, but isn't always the shortest. For a shorter one, s
 
 In bench/main.stet, a job shop of 1,000 actions takes about a second, and choosing 150 delivery steps from 4,000 actions takes about four. Time grows at least with the square of the number of events, so waiting through 1,000 outside events takes 0.1 s, and 10,000 take 15 s. Those that come after the finish cost less, but 70,000 still take half a minute. It grows with the cube of the number of actions that run at once, so 100 pours with a valve each take under a second, and 200 take four.
 
-Planning is exponential at worst, so pass `max_states`. A state usually takes a kilobyte or two, and more in a large problem. These can each need over 100,000 states:
+Planning is exponential at worst, which is why there's `max_states`. A state usually takes a kilobyte or two, and more in a large problem. These can each need over 100,000 states:
 - **There's no plan, or the deadline is very tight.** A dozen jobs on one machine can be too many.
 - **An early choice turns out to be wrong much later.** Ten actions can then be too many, even with no deadline. Work that shares no changing facts with the rest is planned separately, and doesn't count.
 - **Jobs can keep each other going, each starting so that another can end, and there's no plan.** The search follows them all the way to the next outside event or the end of a long job, however far off that is.

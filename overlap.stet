@@ -29,8 +29,10 @@ pub type Step = plans.Step
 pub type NoPlan = search.NoPlan
 
 // Finds a plan that reaches the goal by its deadline, though not always the shortest. A hard
-// problem can take exponential time and memory, and `max_states` says when to give up.
-pub fn find_plan(problem: Problem, max_states: Size? = none) -> Plan fails InvalidProblem | NoPlan {
+// problem can take exponential time and memory, and `max_states` says when to give up. Pass `none`
+// for no limit.
+pub fn find_plan(problem: Problem, max_states: Size? = 100_000) -> Plan
+    fails InvalidProblem | NoPlan {
   claim (fails InvalidProblem) == not problems.is_valid(problem)
   claim if succeeds { replaying.solves(problem, result.runs(), result.finish) }
   claim if succeeds { result.is_well_listed(problem.actions) }

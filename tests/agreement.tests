@@ -57,7 +57,7 @@ test "a plan is still found when time is stretched almost to its end" (seed: u64
 
   last_tick = max(planted.finish, planted.world.last_outside_tick())
   for factor in [1000, overlap.max_tick / last_tick] {
-    expect overlap.find_plan(stretched(problem, factor)) succeeds
+    expect overlap.find_plan(stretched(problem, factor), max_states: none) succeeds
   }
 }
 
@@ -97,17 +97,20 @@ fn compare_planners(seed: u64) {
 
 fn expect_agreement(world: World, problem: Problem) {
   soonest = world.soonest_finish() else {
-    expect overlap.find_plan(problem) fails :impossible
+    expect overlap.find_plan(problem, max_states: none) fails :impossible
     return
   }
 
-  plan = overlap.find_plan(problem)
+  plan = overlap.find_plan(problem, max_states: none)
   expect world.finish_of(plan.runs()) == plan.finish
 
-  tight = overlap.find_plan(Problem { ..problem, deadline: soonest })
+  tight = overlap.find_plan(Problem { ..problem, deadline: soonest }, max_states: none)
   expect tight.finish == soonest and world.finish_of(tight.runs()) == soonest
   if soonest > 0 {
-    expect overlap.find_plan(Problem { ..problem, deadline: soonest - 1 }) fails :impossible
+    expect overlap.find_plan(
+      Problem { ..problem, deadline: soonest - 1 },
+      max_states: none,
+    ) fails :impossible
   }
 }
 

@@ -2,7 +2,7 @@ import overlap { Action, Endpoint, Length, OutsideEvent, Problem }
 import ./samples { holder, job, pouring, window }
 
 fn outcome(problem: Problem) -> Text {
-  plan = overlap.find_plan(problem) catch :impossible { return "impossible" }
+  plan = overlap.find_plan(problem, max_states: none) catch :impossible { return "impossible" }
   (plan.steps.map(step => "{step.action} {step.start}") + ["done {plan.finish}"]).join(", ")
 }
 

@@ -36,3 +36,23 @@ pub fn watch(name: Str, duration: Length) -> Action {
     at_end: Endpoint { needs: ["lit"], adds: ["{name} done"], removes: ["lit"] },
   }
 }
+
+// Jobs of 10 ticks, each of which can be done on any one of the machines.
+pub fn workshop(jobs: Size, machines: Size, deadline: Tick) -> Problem {
+  var problem = Problem { goal: List.filled_by(jobs, i => "done {i}"), deadline }
+  problem.initial = List.filled_by(machines, i => "machine {i} free")
+  for i in 0..jobs {
+    problem.initial.push("todo {i}")
+    for machine in 0..machines {
+      free = "machine {machine} free"
+      problem.actions.push(Action {
+        name: "job {i} on {machine}",
+        duration: 10,
+        at_start: Endpoint { needs: [free, "todo {i}"], removes: [free, "todo {i}"] },
+        at_end: Endpoint { adds: [free, "done {i}"] },
+      })
+    }
+  }
+
+  problem
+}

@@ -8,7 +8,7 @@ import ./samples { holder, job, window }
 
 test "every match is used to the full" {
   expect overlap.find_plan(cellar(10, 20), max_states: 300).steps.size == 30
-  expect overlap.find_plan(cellar(2, 5)) fails :impossible
+  expect overlap.find_plan(cellar(2, 5), max_states: none) fails :impossible
 }
 
 test "machines work side by side" {
@@ -20,7 +20,7 @@ test "machines work side by side" {
 
 test "a deadline that the first schedule misses is still met" {
   problem = job_shop(10, 10)
-  expect overlap.find_plan(problem).finish > 1000
+  expect overlap.find_plan(problem, max_states: none).finish > 1000
   expect overlap.find_plan(Problem { ..problem, deadline: 1000 }, max_states: 5000) succeeds
 }
 
@@ -70,9 +70,9 @@ test "a job is ruled out at once if it's too long for all of its windows" (seed:
     if without_idle_events(world).soonest_finish() is none {
       expect overlap.find_plan(world.problem(), max_states: 1) fails :impossible
     } else if world.soonest_finish() is none {
-      expect overlap.find_plan(world.problem()) fails :impossible
+      expect overlap.find_plan(world.problem(), max_states: none) fails :impossible
     } else {
-      expect overlap.find_plan(world.problem()) succeeds
+      expect overlap.find_plan(world.problem(), max_states: none) succeeds
     }
   }
 }

@@ -7,7 +7,7 @@ import ./samples { job, pouring, window }
 
 // Each step's name, free slack and total slack.
 fn slacks(problem: Problem) -> Text {
-  steps = overlap.find_plan(problem).steps
+  steps = overlap.find_plan(problem, max_states: none).steps
   steps.map(step => "{step.action} {step.free_slack}/{step.total_slack}").join(", ")
 }
 
@@ -56,12 +56,18 @@ test "the model accepts a plan that runs late within its slack, and no later" (s
     + List.filled_by(3, i => planted_world(edit rng, 3 + i).world)
 
   for world in worlds {
-    plan = overlap.find_plan(jumbled(world.problem(), edit rng)) catch :impossible { continue }
+    plan = overlap.find_plan(
+      jumbled(world.problem(), edit rng),
+      max_states: none,
+    ) catch :impossible {
+      continue
+    }
+
     expect_safe_slack(world, plan, edit rng)
     expect_no_room_to_spare(world, plan)
 
     roomy = World { ..world, deadline: plan.finish + rng.below(10) }
-    relaxed = overlap.find_plan(roomy.problem())
+    relaxed = overlap.find_plan(roomy.problem(), max_states: none)
     expect_safe_slack(roomy, relaxed, edit rng)
     expect_no_room_to_spare(roomy, relaxed)
   }
