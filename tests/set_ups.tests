@@ -1,7 +1,12 @@
 // Work that shares only a set-up with the rest shouldn't make the rest any harder to plan.
 
 import overlap { OutsideEvent, Problem, Tick }
+import random
+import ./model { random_world }
+import ./planting { planted_world }
+import ./rewording { jumbled }
 import ./samples { job }
+import ./sites { site }
 
 // If the weld started as soon as it could, it would end as the power is renewed, which interferes.
 fn welding(chores: Size, power_cut: Tick) -> Problem {
@@ -31,4 +36,43 @@ test "chores that share a set-up with a weld don't hide its plan" {
 test "nor do they hide that it has none" {
   set_time_limit(120s)
   expect overlap.find_plan(welding(each(0, 7, 30), 9)) fails :impossible
+}
+
+test "whatever the work and its set-up, thirty chores get the answer that two do" {
+  set_time_limit(120s)
+  var rng = random.new(each(0..10))
+  for _ in 0..20 {
+    var work = if rng.chance(0.5) {
+      random_world(edit rng)
+    } else {
+      planted_world(edit rng, 3).world
+    }
+
+    // A goal that's undone from outside ties the pieces together, as they all have to be over.
+    for (_, change) in copy work.outside { work.goal &= ~change.removes }
+
+    few = site(work, rng.between(1, 3), 2, edit rng).problem()
+    many = jumbled(with_more_chores(few), edit rng)
+    _ = overlap.find_plan(few, max_states: none) catch :impossible {
+      expect overlap.find_plan(many) fails :impossible
+      continue
+    }
+
+    expect overlap.find_plan(many) succeeds
+  }
+}
+
+// Copies the last two actions. A copy can run beside its original, so it changes no answer.
+fn with_more_chores(take problem: Problem) -> Problem {
+  for chore in copy problem.actions.last_items(2) {
+    for i in 1..15 {
+      var twin = chore
+      twin.name = "{chore.name}, copy {i}"
+      twin.at_end.adds = ["{twin.name} done"]
+      problem.goal.extend(twin.at_end.adds)
+      problem.actions.push(twin)
+    }
+  }
+
+  problem
 }
