@@ -73,8 +73,10 @@ In bench/main.stet, a job shop of 1,000 actions takes about a second, and choosi
 
 Planning is exponential at worst, which is why there's `max_states`. A state usually takes a kilobyte or two, and more in a large problem. These can each need over 100,000 states:
 - **There's no plan, or the deadline is very tight.** A dozen jobs on one machine can be too many.
-- **An early choice turns out to be wrong much later.** Ten actions can then be too many, even with no deadline. Work that shares no changing facts with the rest is planned separately, and doesn't count.
+- **An early choice turns out to be wrong much later.** Ten actions can then be too many, even with no deadline.
 - **Jobs can keep each other going, each starting so that another can end, and there's no plan.** The search follows them all the way to the next outside event or the end of a long job, however far off that is.
+
+Pieces of work are planned one at a time if they share no changing facts, or only a set-up, whose facts no action removes. So thirty chores that need the site unlocked don't make the rest any harder. Pieces are searched together if they can't agree on one way to do the set-up, if a later action needs them both, or if an outside event undoes one's goal before another is done.
 
 ## What's proved and what's tested
 **Proved**, for calls that return:
@@ -94,6 +96,7 @@ Nothing is proved about the search, or about how its answer becomes start times.
   - It's compared with a model that tries every choice at every tick, on random problems of up to 6 actions and 12 facts. Many have shuffled lists, facts that are named twice, or outside events that share a tick.
   - Problems of up to 16 actions and 32 facts are built around a known plan, and must never be called impossible, though the search may give up. Small ones must still be solved when their times are stretched almost to 2^60.
   - Small problems must still be solved beside a very late outside event or a very long job, and get the right answer beside a dozen unrelated jobs.
+  - Pieces that share a set-up are compared with the model too. Thirty chores after a set-up must get the same answer as two.
   - Anything larger is tested by examples alone.
 - Each step starts as early as its order allows. That's compared with the same model.
 - `max_states`, and the details in an `InvalidProblem` or a `Flaw`, are tested by examples alone.

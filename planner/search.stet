@@ -78,6 +78,15 @@ pub fn try_briefly(task: Task, edit budget: Budget) -> List<EventId>? fails NoPl
   search.take_turn(edit budget)
 }
 
+// Returns none if there's no sequence, or if it takes more than this many states to find.
+pub fn try_within(task: Task, states: Size, edit budget: Budget) -> List<EventId>? {
+  limit = budget.spent + states
+  var share = Budget { ..budget, limit: min(limit, budget.limit else limit) }
+  sequence = some(find_sequence(task, edit share)) catch _ { none }
+  budget.spent = share.spent
+  sequence
+}
+
 // A job's duration gives them a scale that suits the problem.
 fn random_handicaps(task: Task, edit rng: Rng) -> List<Int> {
   spread = rng.choice(task.jobs)?.duration else 1

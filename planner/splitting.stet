@@ -1,14 +1,27 @@
-// Splits a problem into parts that can't get in each other's way.
+// Splits a problem into groups that can't get in each other's way, and each group into pieces that
+// share only a set-up.
 
-import graph { UnionFind }
+import bitset { BitSet }
+import graph { Graph, UnionFind }
 import ../problems { Action, Fact, OutsideEvent, Problem }
 import ./numbering
 
 pub data Split {
   // No action changes a fact that an action in another group needs or changes.
-  groups: List<List<Action>>,
+  groups: List<Group>,
   // The goal's facts that no action changes.
   common_goal: List<Fact>,
+}
+
+// Some positions in a group's actions. It has every action that changes a fact that the piece uses,
+// and every action that uses a fact that the piece removes. So the rest can neither help nor hinder
+// it. Where two pieces overlap, that's their set-up.
+pub type Piece = BitSet
+
+pub data Group { actions: List<Action>, pieces: List<Piece> }
+
+pub fn Group.actions_in(self, piece: Piece) -> List<Action> {
+  piece.list().map(index => @actions[index])
 }
 
 pub fn Split.new(problem: Problem) -> Split {
@@ -27,14 +40,59 @@ pub fn Split.new(problem: Problem) -> Split {
   var groups = Map<Size, List<Action>>()
   for index, action in actions { groups.get_or_insert(linked.find(index), []).push(action) }
   Split {
-    groups: groups.values(),
+    groups: groups.values().map(group => Group { actions: group, pieces: pieces_of(group) }),
     common_goal: problem.goal.filter(fact => not changers.has(fact)),
   }
 }
 
-// Returns the problem as one group sees it. If that has no plan, the whole has none.
-pub fn Split.part_for(self, problem: Problem, group: [Action]) -> Problem {
-  facts = Set.of(group.flat_map(used_by) + @common_goal)
+// Returns the smallest pieces that cover the actions, with none inside another.
+fn pieces_of(actions: [Action]) -> List<Piece> {
+  ties = ties_between(actions)
+  var pieces = List<Piece>(), covered = BitSet.new()
+
+  // allow(slow-guard): it takes one pass over the actions.
+  order = ties.postorder(List.filled_by(actions.size, index => index))
+
+  // Backward, a node comes before all that it leads to, so no piece is inside a later one.
+  for node in order.reversed() {
+    if covered.has(node) { continue }
+    var piece = BitSet.new()
+    for reached in ties.reachable([Int(node)]) {
+      covered.add(reached)
+      if reached < actions.size { piece.add(reached) }
+    }
+
+    pieces.push(piece)
+  }
+
+  pieces.reversed()
+}
+
+// The nodes are the actions and then their facts. Each leads to what has to be planned with it.
+fn ties_between(actions: [Action]) -> Graph {
+  var nodes = Map<Fact, Int>(), edges = List<(Int, Int)>()
+  for index, action in actions {
+    for fact in used_by(action) {
+      edges.push((index, nodes.get_or_insert(fact, actions.size + nodes.size)))
+    }
+  }
+
+  removed = Set.of(actions.flat_map(action => action.at_start.removes + action.at_end.removes))
+  for index, action in actions {
+    for fact in changed_by(action) + used_by(action).filter(fact => removed.has(fact)) {
+      edges.push((nodes[fact], index))
+    }
+  }
+
+  Graph.from_edges(actions.size + nodes.size, edges) else panic("every node has been counted")
+}
+
+pub fn Split.piece_count(self) -> Int { @groups.sum(group => group.pieces.size) }
+
+// Returns the problem as these actions see it. If they're a piece, or several, and that has no
+// plan, then the whole has none.
+pub fn Split.part_for(self, problem: Problem, actions: [Action]) -> Problem {
+  facts = Set.of(actions.flat_map(used_by) + @common_goal)
   outside_events = problem.outside_events.map(event => OutsideEvent {
     at: event.at,
     adds: event.adds.filter(fact => facts.has(fact)),
@@ -43,7 +101,7 @@ pub fn Split.part_for(self, problem: Problem, group: [Action]) -> Problem {
 
   Problem {
     initial: problem.initial.filter(fact => facts.has(fact)),
-    actions: group,
+    actions,
     outside_events: outside_events.filter(event => event.adds.size + event.removes.size > 0),
     goal: problem.goal.filter(fact => facts.has(fact)),
     deadline: problem.deadline,

@@ -38,6 +38,33 @@ test "nor do they hide that it has none" {
   expect overlap.find_plan(welding(each(0, 7, 30), 9)) fails :impossible
 }
 
+test "a weld that can't be done is found among thirty that each have to start late" {
+  var problem = welding(0, 10)
+  for i in 0..30 {
+    problem.actions.push(job("weld {i}", 5, ["power", "set up done"]))
+    problem.goal.push("weld {i} done")
+  }
+
+  expect overlap.find_plan(problem, max_states: 2000).finish == 9
+
+  problem.actions[each(2, 16, 31)].duration = 8
+  expect overlap.find_plan(problem, max_states: 2000) fails :impossible
+}
+
+test "the pieces share the limit, which changes no answer except by giving up" {
+  problem = welding(7, 10)
+  plan = overlap.find_plan(problem)
+  for limit in 0..200 {
+    limited = overlap.find_plan(problem, max_states: limit) catch :gave_up(tried) {
+      expect tried == limit and limit < 199
+      continue
+    }
+
+    // Each start and each end takes a state.
+    expect limited == plan and limit >= 2 * plan.steps.size
+  }
+}
+
 test "whatever the work and its set-up, thirty chores get the answer that two do" {
   set_time_limit(120s)
   var rng = random.new(each(0..10))

@@ -1,0 +1,46 @@
+import random { Rng }
+import ../tests/model { Activity, Change, World }
+import ../tests/rewording { jumbled }
+import ../tests/sites { site }
+
+// `find_runs` wouldn't split problems that are small enough for the model, since they're easy.
+fn runs_in_pieces(problem: Problem) -> List<Run>? {
+  split = Split.new(problem)
+  var budget = Budget { limit: none }
+  some(
+    split.groups.flat_map(group => plan_in_pieces(problem, split, group, edit budget))
+  ) catch :impossible {
+    none
+  }
+}
+
+test "the pieces' plans fit together and start early, for any deadline that can be met" (
+  seed: u64,
+) {
+  set_time_limit(120s)
+  var rng = random.new(seed)
+  for _ in 0..5 {
+    nothing = World { initial: 0, activities: [], outside: [], goal: 0, deadline: 15 }
+    steps = rng.between(1, 3)
+    world = site(nothing, steps, 5 - steps, edit rng)
+    soonest = world.soonest_finish() else {
+      expect runs_in_pieces(world.problem()) is none
+      continue
+    }
+
+    expect runs_in_pieces(World { ..world, deadline: soonest - 1 }.problem()) is none
+    expect_early_plan(World { ..world, deadline: soonest }, edit rng)
+    expect_early_plan(world, edit rng)
+  }
+}
+
+fn expect_early_plan(world: World, edit rng: Rng) {
+  runs = runs_in_pieces(jumbled(world.problem(), edit rng)) else panic("the model found a plan")
+  expect world.finish_of(runs) is not none
+  for i, run in runs {
+    if run.start == 0 { continue }
+    var sooner = copy runs
+    sooner[i].start -= 1
+    expect world.finish_of(sooner) is none
+  }
+}
