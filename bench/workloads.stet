@@ -99,3 +99,21 @@ fn both_ways(a: Str, b: Str, duration: Length, throughout: List<Fact>) -> List<A
     at_end: Endpoint { adds: [to] },
   })
 }
+
+// The first watch has to begin at once, and leaves the lamp out. The others can keep each other
+// going, each lighting it for the other's end, but the last can only end if someone else does.
+pub fn vigil(take last_event: OutsideEvent) -> Problem {
+  actions = [("first", 5), ("a", 10), ("b", 10)].map(((name, duration)) => Action {
+    name,
+    duration,
+    at_start: if name == "first" {
+      Endpoint { needs: ["early"] }
+    } else {
+      Endpoint { adds: ["lit"] }
+    },
+    at_end: Endpoint { needs: ["lit"], adds: ["{name} done"], removes: ["lit"] },
+  })
+
+  outside_events: List<OutsideEvent> = [OutsideEvent { at: 1, removes: ["early"] }, last_event]
+  Problem { initial: ["early"], actions, outside_events, goal: ["first done"] }
+}

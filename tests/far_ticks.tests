@@ -2,6 +2,7 @@
 
 import overlap { Action, Endpoint, OutsideEvent, Problem, Tick }
 import random { Rng }
+import ../bench/workloads { vigil }
 import ./model { Activity, Change, Facts, World }
 import ./samples { job, watch }
 
@@ -43,6 +44,21 @@ test "jobs keep each other going when they have to, among others that don't" {
   }
 
   expect overlap.find_plan(problem, max_states: 10_000).finish == 201
+}
+
+// test/short_calls.stet times these.
+test "jobs that keep each other going in vain use up the limit, or are ruled out before it" {
+  set_time_limit(120s)
+  at = each(86_400, 1_000_000_000)
+  problem = vigil(OutsideEvent { at, removes: ["lit"] })
+  expect overlap.find_plan(problem) fails :impossible | :gave_up(100_000)
+  expect overlap.find_plan(vigil(OutsideEvent { at: 200, removes: ["lit"] })) fails :impossible
+}
+
+test "they keep going until someone else lights the lamp" {
+  problem = vigil(OutsideEvent { at: 200, adds: ["lit"] })
+  expect overlap.find_plan(problem) succeeds
+  expect overlap.find_plan(Problem { ..problem, deadline: 201 }).finish == 201
 }
 
 // Each start supplies what some end uses up, so jobs can often keep each other going. They share
