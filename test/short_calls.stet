@@ -1,11 +1,13 @@
 // Checks that `max_states` keeps a small call short. Only a built program has a real clock.
 
-import overlap { OutsideEvent, Problem }
+import overlap { Action, Endpoint, Fact, OutsideEvent, Problem }
+import random { Rng }
 import ../bench/workloads { vigil }
 
 data TooSlow { title: Text, took: Duration }
 
-// These calls take about a second, and how the states are stored is all that could make it ten.
+// Each of these calls takes a second or so. If a state's cost grew with their number, it would take
+// minutes.
 fn check(title: Str, problem: Problem) fails TooSlow {
   began = Clock.monotonic()
   _ = some(overlap.find_plan(problem)) catch _ { none }
@@ -13,8 +15,36 @@ fn check(title: Str, problem: Problem) fails TooSlow {
   if took > 10s { fail TooSlow { title, took } }
 }
 
+// A few watches that need some lamps in order to end, and put them out. The first has to begin at
+// once and lights none, so there's seldom a plan, but the others can go on until some far tick.
+fn random_vigil(edit rng: Rng) -> Problem {
+  var problem = Problem { initial: ["early"], goal: ["watch 0 done"] }
+  for i in 0..rng.between(3, 4) {
+    lamps = some_lamps(edit rng)
+    problem.actions.push(Action {
+      name: "watch {i}",
+      duration: rng.between(2, 12),
+      at_start: if i == 0 { Endpoint { needs: ["early"] } } else { Endpoint { adds: lamps } },
+      at_end: Endpoint { needs: lamps, adds: ["watch {i} done"], removes: lamps },
+    })
+  }
+
+  far = rng.between(50_000, 1 << rng.between(16, 60))
+  problem.outside_events.push(OutsideEvent { at: 1, removes: ["early"] })
+  problem.outside_events.push(OutsideEvent { at: far, removes: some_lamps(edit rng) })
+  if rng.chance(0.3) { problem.deadline = rng.between(far / 2, far) }
+  problem
+}
+
+fn some_lamps(edit rng: Rng) -> List<Fact> {
+  if rng.chance(0.7) { ["lamp 0"] } else { ["lamp 0", "lamp {rng.between(1, 2)}"] }
+}
+
 fn main() {
   for at in [86_400, 1_000_000_000] {
     check("a vigil until {at}", vigil(OutsideEvent { at, removes: ["lit"] }))
   }
+
+  var rng = random.new(1)
+  for i in 0..30 { check("random vigil {i}", random_vigil(edit rng)) }
 }
