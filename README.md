@@ -71,10 +71,10 @@ The plan meets the deadline, but isn't always the shortest. For a shorter one, s
 
 In bench/main.stet, a job shop of 1,000 actions takes about a second, and choosing 150 delivery steps from 4,000 actions takes about four. Time grows at least with the square of the number of events, so waiting through 1,000 outside events takes 0.1 s, and 10,000 take 15 s. Those that come after the finish cost less, but 70,000 still take half a minute. It grows with the cube of the number of actions that run at once, so 100 pours with a valve each take under a second, and 200 take four.
 
-Planning is exponential at worst, which is why there's `max_states`. A state usually takes a kilobyte or two, and more in a large problem. These can each need over 100,000 states:
+Planning is exponential at worst, which is why there's `max_states`. A state usually takes a kilobyte or two, and more in a large problem. A small problem gets through 100,000 in one to four seconds. These can each need over 100,000 states:
 - **There's no plan, or the deadline is very tight.** A dozen jobs on one machine can be too many.
 - **An early choice turns out to be wrong much later.** Ten actions can then be too many, even with no deadline.
-- **Jobs can keep each other going, each starting so that another can end, and there's no plan.** The search follows them all the way to the next outside event or the end of a long job, however far off that is.
+- **Jobs can keep each other going, each starting so that another can end, and there's no plan.** The search follows them toward the next outside event or the end of a long job, so it gives up if that's far off.
 
 Pieces of work are planned one at a time if they share no changing facts, or only a set-up, whose facts no action removes. So thirty chores that need the site unlocked don't make the rest any harder. Pieces are searched together if they can't agree on one way to do the set-up, if a later action needs them both, or if an outside event undoes one's goal before another is done.
 

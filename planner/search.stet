@@ -5,6 +5,7 @@ import ./estimates
 import ./frontiers { Frontier, Move, Rank }
 import ./gating { Gates }
 import ./numbering { EventId, Task }
+import ./rivals { Rivals }
 import ./situations { Situation, SituationKey }
 import ./timings { Timing }
 
@@ -24,10 +25,12 @@ NoPlan is Shown {
 
 data State {
   situation: Situation,
-  timing: Timing,
+  timing: Frozen<Timing>,
   arrival: Move?,
   // How many times the route here came back to a situation that it had already been in.
   loops: Size = 0,
+  // The last state on that route, counting this one, that hadn't come back.
+  last_new: Size = 0,
 }
 
 type Search {
@@ -41,7 +44,7 @@ type Search {
   // The first state, until it has been visited.
   root: State?,
   states: List<State> = [],
-  by_situation: Map<SituationKey, List<Size>> = Map(),
+  by_situation: Map<SituationKey, Rivals> = Map(),
   frontier: Frontier = Frontier.new(),
   has_looped: Bool = false,
 }
@@ -99,7 +102,7 @@ fn Search.new(
   take handicaps: List<Int>,
   shuns_loops: Bool = false,
 ) -> Search {
-  root = State { situation: Situation.new(task), timing: Timing.new(), arrival: none }
+  root = State { situation: Situation.new(task), timing: Frozen.of(Timing.new()), arrival: none }
   Search { task, gates, is_open_ended: task.is_open_ended(), handicaps, shuns_loops, root }
 }
 
@@ -127,16 +130,19 @@ fn State.is_goal(self, task: Task) -> Bool {
 
 // Keeps the state and queues its moves, unless it's a dead end.
 fn Search.expand(edit self, take state: State) {
-  forecast = state.timing.look_ahead(@task, @gates, state.situation) else return
+  forecast =
+    state.timing.edit_value(timing => timing.look_ahead(@task, @gates, state.situation)) else return
   estimate =
     estimates.estimate(@task, @gates, state.situation, forecast, state.timing.finish()) else return
 
+  from = @states.size
   if @has_come_back(state) {
     state.loops += 1
     @has_looped = true
+  } else {
+    state.last_new = from
   }
 
-  from = @states.size
   is_familiar = not @frontier.note_progress(state.situation, estimate.work)
   for id, event in @task.events {
     if not state.situation.allows(@task, id) { continue }
@@ -157,7 +163,7 @@ fn Search.expand(edit self, take state: State) {
     @frontier.push(Move { from, event: id }, rank, is_promising)
   }
 
-  @by_situation.get_or_insert(state.situation.key(), []).push(from)
+  @by_situation.get_or_insert(state.situation.key(), Rivals.new()).add(state.timing)
   @states.push(state)
 }
 
@@ -173,7 +179,13 @@ fn Search.follow(self, move: Move) -> State? {
   timing = try parent.timing.after(@task, @gates, move.event, parent.situation.next_outside)
   var situation = parent.situation
   situation.apply(@task, move.event)
-  State { situation, timing, arrival: move, loops: parent.loops }
+  State {
+    situation,
+    timing: Frozen.of(timing),
+    arrival: move,
+    loops: parent.loops,
+    last_new: parent.last_new,
+  }
 }
 
 // It isn't enough that the facts match, since this route to them may leave more time.
@@ -181,18 +193,18 @@ fn Search.has_seen_better(self, state: State) -> Bool {
   rivals = @by_situation.get(state.situation.key()) else return false
   pending = @task.outside_tick(state.situation.next_outside)
   is_in_no_hurry = @is_open_ended and pending is none
-  rivals.any(rival => {
-    timing = @states[rival].timing
+  rivals.any(timing => {
     (is_in_no_hurry and timing.can_catch_up_with(state.timing))
       or timing.is_as_loose_as(state.timing, pending)
   })
 }
 
-// Whether the route to this state has been through its situation before.
+// Whether the route to this state has been through its situation before. It skips the route's
+// loops, which may be very many.
 fn Search.has_come_back(self, state: State) -> Bool {
   var arrival = state.arrival
   while arrival is some(move) {
-    earlier = @states[move.from]
+    earlier = @states[@states[move.from].last_new]
     if earlier.situation == state.situation { return true }
     arrival = earlier.arrival
   }

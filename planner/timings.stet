@@ -99,6 +99,26 @@ pub fn Timing.can_catch_up_with(self, other: Timing) -> Bool {
   )
 }
 
+// Makes this able to stand in wherever `other` can too, which has to be in the same situation. No
+// sequence need have the timing that results.
+pub fn Timing.loosen_to(edit self, other: Timing) {
+  @origin.loosen_to(other.origin)
+  for job, edit start in @starts { start.loosen_to(other.starts[job]) }
+}
+
+// Sorts similar timings together: first by which gates they have, and then by their ticks.
+pub fn Timing.sort_key(self) -> (List<List<Gate>>, List<Int>) {
+  var gates = List<List<Gate>>(), ticks = List<Int>()
+  for anchor in @starts.keys().sorted().map(job => @starts[job]) + [@origin] {
+    shut = anchor.lags.keys().sorted()
+    for gate in shut { ticks.push(anchor.lags[gate]) }
+    ticks.push(anchor.latest)
+    gates.push(shut)
+  }
+
+  (gates, ticks)
+}
+
 fn Timing.start(edit self, gates: Gates, job: JobId, latest: Int) {
   id = numbering.start_of(job)
   var start = Anchor { latest }
@@ -176,6 +196,12 @@ fn Anchor.delay(edit self, gate: Gate, lag: Int) {
 fn Anchor.forget_idle_gates(edit self, gates: Gates, forecast: Forecast) {
   @lags =
     @lags.filter((gate, lag) => gate == gating.finish_gate or forecast.is_held_by(gates, gate, lag))
+}
+
+fn Anchor.loosen_to(edit self, other: Anchor) {
+  @latest = max(@latest, other.latest)
+  @lags.retain((gate, _) => other.lags.has(gate))
+  for gate, edit lag in @lags { lag = min(lag, other.lags[gate]) }
 }
 
 fn Anchor.opens_as_soon_as(self, other: Anchor) -> Bool {

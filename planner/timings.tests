@@ -1,5 +1,7 @@
+import random { Rng }
 import ../problems { Problem }
 import ../tests/samples { holder, job, pouring, window }
+import ./rivals { Rivals }
 import ./sequences
 
 fn timing_of(problem: Problem, sequence: Str) -> Timing? {
@@ -77,4 +79,37 @@ test "after the last outside event, a timing stands in for the same one slid lat
   expect one_running(4, 10).is_as_loose_as(one_running(7, 13), none)
   expect not one_running(4, 10).is_as_loose_as(one_running(8, 13), none)
   expect not one_running(4, 10).is_as_loose_as(one_running(7, 13), 20)
+}
+
+test "bundles of rivals give the same answers as comparing with each" (seed: u64) {
+  var rng = random.new(seed), bundled = Rivals.new(), listed = List<Timing>()
+  running = rng.below(3)
+  for round in 0..150 {
+    timing = Timing {
+      origin: Anchor { ..random_anchor(round, edit rng), latest: 0 },
+      starts: Map.of_pairs(
+        List.filled_by(running, job => (JobId(job), random_anchor(round, edit rng)))
+      ),
+    }
+
+    pending: Tick? = if rng.chance(0.5) { rng.below(200) } else { none }
+    expect bundled.any(rival => rival.is_as_loose_as(timing, pending))
+      == listed.any(rival => rival.is_as_loose_as(timing, pending))
+    expect bundled.any(rival => rival.can_catch_up_with(timing))
+      == listed.any(rival => rival.can_catch_up_with(timing))
+
+    bundled.add(Frozen.of(timing))
+    listed.push(timing)
+  }
+}
+
+// Its ticks are near this one, so that few of the earlier anchors can stand in for it.
+fn random_anchor(near: Int, edit rng: Rng) -> Anchor {
+  latest = if rng.chance(0.05) { numbering.far_future } else { near + rng.below(20) }
+  var anchor = Anchor { latest }
+  for gate in 0..3 {
+    if rng.chance(0.8) { anchor.lags[gate] = near + rng.below(20) }
+  }
+
+  anchor
 }

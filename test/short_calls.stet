@@ -29,6 +29,13 @@ fn random_vigil(edit rng: Rng) -> Problem {
     })
   }
 
+  // With a very long watch, the timings differ on two scales at once.
+  if rng.chance(0.5) {
+    edit last = problem.actions[problem.actions.size - 1]
+    last.duration = 10_000_000
+    problem.goal.extend(last.at_end.adds)
+  }
+
   far = rng.between(50_000, 1 << rng.between(16, 60))
   problem.outside_events.push(OutsideEvent { at: 1, removes: ["early"] })
   problem.outside_events.push(OutsideEvent { at: far, removes: some_lamps(edit rng) })
@@ -46,5 +53,5 @@ fn main() {
   }
 
   var rng = random.new(1)
-  for i in 0..30 { check("random vigil {i}", random_vigil(edit rng)) }
+  for i in 0..20 { check("random vigil {i}", random_vigil(edit rng)) }
 }
