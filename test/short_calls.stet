@@ -52,6 +52,8 @@ fn main() {
     check("a vigil until {at}", vigil(OutsideEvent { at, removes: ["lit"] }))
   }
 
+  check("a plan of 2,000 steps", vigil(OutsideEvent { at: 18_000, adds: ["lit"] }))
+
   var rng = random.new(1)
   for i in 0..20 { check("random vigil {i}", random_vigil(edit rng)) }
 }
