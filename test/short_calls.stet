@@ -43,6 +43,19 @@ fn random_vigil(edit rng: Rng) -> Problem {
   problem
 }
 
+// Someone lights the lamp in the end, so there's a plan, which has over a thousand steps.
+fn relieved_vigil(edit rng: Rng) -> Problem {
+  shift = rng.between(6, 100)
+  var problem = vigil(OutsideEvent { at: 1500 * shift, adds: ["lit"] })
+  for edit action in problem.actions { action.duration = rng.between(shift, shift + 2) }
+  rng.shuffle(edit problem.actions)
+  if rng.chance(0.5) {
+    problem.deadline = rng.between(1500 * shift + 1, 2000 * shift)
+  }
+
+  problem
+}
+
 fn some_lamps(edit rng: Rng) -> List<Fact> {
   if rng.chance(0.7) { ["lamp 0"] } else { ["lamp 0", "lamp {rng.between(1, 2)}"] }
 }
@@ -56,4 +69,5 @@ fn main() {
 
   var rng = random.new(1)
   for i in 0..20 { check("random vigil {i}", random_vigil(edit rng)) }
+  for i in 0..4 { check("relieved vigil {i}", relieved_vigil(edit rng)) }
 }
