@@ -27,6 +27,7 @@ pub fn Rivals.add(edit self, take timing: Frozen<Timing>) {
   @bundles.push(Bundle.of(@timings.last_items(count).sorted_by(each => each.sort_key())))
 }
 
+// allow(may-not-terminate): each call gets an eighth of the timings, whose count is a power of 8.
 fn Bundle.of(timings: [Frozen<Timing>]) -> Bundle {
   if timings.size == 1 { return Bundle { loosest: timings[0] } }
   members = timings.chunks(timings.size / bundle_size).map(chunk => Bundle.of(chunk))
