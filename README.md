@@ -69,7 +69,7 @@ Each step has two kinds of slack. It can start up to `free_slack` ticks late wit
 ## Speed
 The plan meets the deadline, but isn't always the shortest. For a shorter one, set an earlier deadline.
 
-In bench/main.stet, a job shop of 1,000 actions takes about a second, and choosing 150 delivery steps from 4,000 actions takes about four. Time grows at least with the square of the number of events, so waiting through 1,000 outside events takes 0.1 s, and 10,000 take 15 s. Those that come after the finish cost less, but 70,000 still take half a minute. It grows with the cube of the number of actions that run at once, so 100 pours with a valve each take under a second, and 200 take four.
+In bench/main.stet, a job shop of 1,000 actions takes about a second, and choosing 150 delivery steps from 4,000 actions takes about four. Time grows at least with the square of the number of events, so waiting through 1,000 outside events takes 0.1 s, and 10,000 take 15 s. Those that come after the finish cost less, but 70,000 still take half a minute. A plan whose steps all affect each other takes memory in the same way, whatever `max_states` is: 2,000 such steps take 2 s and half a gigabyte. Time grows with the cube of the number of actions that run at once, so 100 pours with a valve each take under a second, and 200 take four.
 
 Planning is exponential at worst, which is why there's `max_states`. A state usually takes a kilobyte or two, and more in a large problem. A small problem gets through 100,000 in one to four seconds. These can each need over 100,000 states:
 - **There's no plan, or the deadline is very tight.** A dozen jobs on one machine can be too many.

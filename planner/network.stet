@@ -66,6 +66,18 @@ pub fn earliest(floors: [Int], links: [Link]) -> List<Int>? {
   none
 }
 
+// Given links in order of time, lists the forward ones and then the backward ones in reverse. One
+// of `earliest`'s passes can then carry a delay either way through a whole plan, and not just a
+// step.
+pub fn in_sweeps(links: [Link]) -> List<Link> {
+  claim every link in links { result.has(link) }
+  claim every link in result { links.has(link) }
+
+  var swept = links.filter(link => link.from <= link.to)
+  swept.append(links.filter(link => link.from > link.to).reversed())
+  swept
+}
+
 pub spec fn is_lower_bound(times: [Int], floors: [Int], links: [Link]) -> Bool {
   every others: Times {
     if is_no_later(floors, others.all) and respects(others.all, links) {
@@ -90,7 +102,8 @@ pub fn latest(ceilings: [Int], links: [Link]) -> List<Int>? {
   claim if result is none { is_contradictory(links, ceilings.size) }
 
   // With time running backward, the latest are the earliest.
-  mirrored = links.reversed().map(link => Link { from: link.to, to: link.from, lag: link.lag })
+  mirrored =
+    in_sweeps(links).reversed().map(link => Link { from: link.to, to: link.from, lag: link.lag })
   prove every others: Times {
     if respects(others.all, links) { respects(negated(others).all, mirrored) }
   }

@@ -38,7 +38,7 @@ pub fn Schedule.earliest_runs(self, task: Task) -> List<Run> {
 }
 
 fn Schedule.earliest_starts(self) -> List<Int> {
-  network.earliest(@floors, @links)
+  network.earliest(@floors, network.in_sweeps(@links))
     else panic("the search only returns sequences that can be timed")
 }
 
