@@ -3,7 +3,7 @@
 import overlap { Problem, Run }
 import random { Rng }
 import ./model { World, random_world }
-import ./planting { planted_world }
+import ./planting { nearly_a_machine, planted_world }
 import ./rewording { jumbled, stretched }
 
 // Only about one in twenty needs a plan of several steps.
@@ -38,6 +38,15 @@ test "they agree on such worlds with up to six actions and twelve facts" {
   set_time_limit(120s)
   var rng = random.new(each(0..10))
   compare_planted(edit rng, each(5, 6))
+}
+
+test "they agree on how soon a machine's jobs can be done, and on near misses" (seed: u64) {
+  set_time_limit(120s)
+  var rng = random.new(seed)
+  for _ in 0..20 {
+    world = nearly_a_machine(edit rng)
+    expect_agreement(world, jumbled(world.problem(), edit rng))
+  }
 }
 
 // Worlds like these are rare. Each loses its plans if `has_seen_better` is a little too eager.

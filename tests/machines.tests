@@ -1,7 +1,9 @@
 // A machine with more work than there's time for should be noticed without a search.
 
-import overlap { Action, Endpoint, OutsideEvent }
-import ./samples { workshop }
+import overlap { Action, Endpoint, OutsideEvent, Problem }
+import random
+import ./rewording { jumbled }
+import ./samples { job, workshop }
 
 test "a machine with too many jobs for the deadline is noticed" {
   set_time_limit(120s)
@@ -25,4 +27,41 @@ test "a job needn't fit if there's another way to get its result" {
   })
 
   expect overlap.find_plan(problem).finish == 131
+}
+
+test "the jobs that have to run are ruled out at once just when they don't fit" (seed: u64) {
+  set_time_limit(120s)
+  var rng = random.new(seed), problem = workshop(rng.between(2, 40), 1, 0), busy_until = -1
+  for i, edit action in problem.actions {
+    action.duration = rng.between(1, 1 << rng.between(1, 50))
+    if rng.chance(0.3) { action.at_start.adds.push("begun {i}") }
+    problem.goal.extend(action.at_start.adds)
+    busy_until += action.duration + 1
+  }
+
+  // This job's result is there from the start, and the chore doesn't need the machine.
+  problem.actions.push(Action {
+    name: "restock",
+    duration: 1,
+    at_start: Endpoint { needs: ["machine 0 free"], removes: ["machine 0 free"] },
+    at_end: Endpoint { adds: ["machine 0 free", "stocked"] },
+  })
+
+  problem.actions.push(job("chore", busy_until - 1))
+  problem.initial.push("stocked")
+  problem.goal.extend(["stocked", "chore done"])
+  problem = jumbled(problem, edit rng)
+
+  late = Problem { ..problem, deadline: busy_until - 1 }
+  expect overlap.find_plan(late, max_states: 0) fails :impossible
+  expect overlap.find_plan(Problem { ..problem, deadline: busy_until }).finish == busy_until
+}
+
+test "that holds however many jobs there are, and however long" {
+  var problem = workshop(2000, 1, 11 * 2000 - 2)
+  expect overlap.find_plan(problem, max_states: 0) fails :impossible
+
+  problem.deadline = none
+  for edit action in problem.actions { action.duration = overlap.max_tick }
+  expect overlap.find_plan(problem, max_states: 0) fails :impossible
 }

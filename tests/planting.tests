@@ -71,6 +71,50 @@ fn with_another_rule(take world: World, edit rng: Rng) -> World {
   world
 }
 
+// Three jobs share a machine, beside an action and an outside event that do nothing. Then a few
+// things are changed at random, which may let jobs overlap, or make one of them needless.
+pub fn nearly_a_machine(edit rng: Rng) -> World {
+  machine: Facts = 8
+  var activities = List.filled_by(3, i => Activity {
+    duration: rng.between(1, 5),
+    first: Change { needs: machine, removes: machine },
+    during: 0,
+    last: Change { adds: machine | (1 << i) },
+  })
+
+  activities.push(Activity {
+    duration: rng.between(1, 5),
+    first: Change {},
+    during: 0,
+    last: Change {},
+  })
+
+  outside: List<(Int, Change)> = [(rng.below(16), Change {})]
+  var world = World { initial: machine, activities, outside, goal: 7, deadline: none }
+  for _ in 0..rng.between(1, 3) {
+    fact: Facts = if rng.chance(0.5) { machine } else { 1 << rng.below(3) }
+    changed = with_fact_toggled(world, fact, edit rng)
+    if is_consistent(changed) { world = changed }
+  }
+
+  world
+}
+
+fn with_fact_toggled(take world: World, fact: Facts, edit rng: Rng) -> World {
+  edit activity = world.activities[rng.below(world.activities.size)]
+  edit change = if rng.chance(0.5) { activity.first } else { activity.last }
+  match rng.below(8) {
+    0 => change.needs ^= fact
+    1 => change.removes ^= fact
+    2 => world.initial ^= fact
+    3 => world.goal ^= fact
+    4 => world.outside[0].1.adds ^= fact
+    else => change.adds ^= fact
+  }
+
+  world
+}
+
 // The model refuses the other kinds of invalid problem, unless they come after the plan is done.
 fn is_consistent(world: World) -> Bool {
   world.activities.all(
