@@ -3,6 +3,7 @@
 import bitset { BitSet }
 import ../problems { OutsideEvent, Problem }
 import ../replaying { Flaw, Run }
+import ./machines
 import ./numbering { EventId, Task }
 import ./scheduling { Schedule }
 import ./search { Budget, NoPlan }
@@ -13,8 +14,10 @@ import ./trimming
 // best planned separately. But each part then has to wait through the outside events by itself, so
 // we first see whether the whole is easy.
 pub fn find_runs(problem: Problem, max_states: Size?) -> List<Run> fails NoPlan {
-  var budget = Budget { limit: max_states }
   task = Task.new(problem)
+  if machines.is_any_overbooked(task) { fail :impossible }
+
+  var budget = Budget { limit: max_states }
   split = Split.new(problem)
   if split.piece_count() > 1 {
     if search.try_briefly(task, edit budget) is some(sequence) { return runs_of(task, sequence) }
