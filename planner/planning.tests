@@ -7,11 +7,15 @@ import ../tests/sites { site }
 fn runs_in_pieces(problem: Problem) -> List<Run>? {
   split = Split.new(problem)
   var budget = Budget { limit: none }
-  some(
-    split.groups.flat_map(group => plan_in_pieces(problem, split, group, edit budget))
+  runs = split.groups.flat_map(
+    group => plan_in_pieces(problem, split, group, edit budget)
   ) catch :impossible {
-    none
+    return none
   }
+
+  // Each start and each end takes a state, and all of them have to count against the limit.
+  expect budget.spent >= 2 * runs.size
+  runs
 }
 
 test "the pieces' plans fit together and start early, for any deadline that can be met" (

@@ -40,6 +40,10 @@ test "nor do they hide that it has none" {
 
 test "a weld that can't be done is found among thirty that each have to start late" {
   var problem = welding(0, 10)
+  problem.outside_events.push(OutsideEvent { at: 6, adds: ["power"] })
+  edit set_up = problem.actions[0]
+  if each(false, true) { swap(edit set_up.at_start, edit set_up.at_end) }
+
   for i in 0..30 {
     problem.actions.push(job("weld {i}", 5, ["power", "set up done"]))
     problem.goal.push("weld {i} done")
@@ -47,7 +51,7 @@ test "a weld that can't be done is found among thirty that each have to start la
 
   expect overlap.find_plan(problem, max_states: 2000).finish == 9
 
-  problem.actions[each(2, 16, 31)].duration = 8
+  problem.actions[each(2, 16, 31)].duration = 9
   expect overlap.find_plan(problem, max_states: 2000) fails :impossible
 }
 
