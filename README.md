@@ -69,14 +69,16 @@ Each step has two kinds of slack. It can start up to `free_slack` ticks late wit
 ## Speed
 The plan meets the deadline, but isn't always the shortest. For a shorter one, set an earlier deadline.
 
-In bench/main.stet, a job shop of 1,000 actions takes about a second, and choosing 150 delivery steps from 4,000 actions takes about four. Time grows at least with the square of the number of events, so waiting through 1,000 outside events takes 0.1 s, and 10,000 take 15 s. Those that come after the finish cost less, but 70,000 still take half a minute. A plan whose steps all affect each other takes memory in the same way, whatever `max_states` is: 2,000 such steps take 2 s and half a gigabyte. Time grows with the cube of the number of actions that run at once, so 100 pours with a valve each take under a second, and 200 take four.
+In bench/main.stet, a job shop of 1,000 actions takes about a second, and choosing 150 delivery steps from 4,000 actions takes about four. Time grows at least with the square of the number of events, so waiting through 1,000 outside events takes 0.1 s, and 10,000 take 15 s. Those that come after the finish cost less, but 70,000 still take half a minute. It grows with the cube of the number of actions that run at once, so 100 pours with a valve each take under a second, and 200 take four.
 
-Planning is exponential at worst, which is why there's `max_states`. A state usually takes a kilobyte or two, and more in a large problem. A small problem gets through 100,000 in one to four seconds. These can each need over 100,000 states:
+Giving a plan its times and slack takes no states, so `max_states` hardly limits it. If the steps all affect each other, both time and memory grow with the square of their number: 2,000 take 2 s and half a gigabyte.
+
+Planning is exponential at worst, which is why there's `max_states`. A state usually takes a kilobyte or two, and more in a large problem. A small problem gets through 100,000 in half a second to five, and ten times as many can take up to about thirty times as long if its jobs loop. These can each need over 100,000 states:
 - **There's no plan, or the deadline is very tight.** Nine jobs with a choice of three machines, or of three workers in a crew, can be too many. So can a dozen on one machine, unless it's plainly overbooked.
 - **An early choice turns out to be wrong much later.** Ten actions can then be too many, even with no deadline.
 - **Jobs can keep each other going, each starting so that another can end, and there's no plan.** The search follows them toward the next outside event or the end of a long job, so it gives up if that's far off.
 
-A plainly overbooked machine is `:impossible` at once, however many jobs it has. That's a machine written as above, whose fact nothing else adds. Its jobs count if each is the only way to get a goal fact that isn't initial. It's overbooked if their durations, with a tick between each and the next, come to more than the deadline.
+A plainly overbooked machine is `:impossible` at once, however many jobs it has. That's a machine written as above, whose fact nothing else adds. Its jobs count if each is the only way to get a goal fact that isn't initial. It's overbooked if their durations, with a tick between each and the next, come to more than the deadline. Crews, and other tight deadlines, may still give up.
 
 Pieces of work are planned one at a time if they share no changing facts, or only a set-up, whose facts no action removes. So thirty chores that need the site unlocked don't make the rest any harder. Pieces are searched together if they can't agree on one way to do the set-up, if a later action needs them both, or if an outside event undoes one's goal before another is done.
 
@@ -102,5 +104,5 @@ Nothing is proved about the search, or about how its answer becomes start times.
   - The rule for an overbooked machine is tried a tick either side of its limit, and compared with the model on problems that just miss its conditions.
   - Anything larger is tested by examples alone.
 - Each step starts as early as its order allows. That's compared with the same model.
-- A small problem's 100,000 states take under 10 s, even if its jobs can keep each other going (test/short_calls.stet).
+- Three or four jobs that can keep each other going get through 100,000 states in under 10 s, or return a plan of up to 2,000 steps (test/short_calls.stet).
 - `max_states` and its default, and the details in an `InvalidProblem` or a `Flaw`, are tested by examples alone.

@@ -13,9 +13,9 @@ pub data Split {
   common_goal: List<Fact>,
 }
 
-// Some positions in a group's actions. It has every action that changes a fact that the piece uses,
-// and every action that uses a fact that the piece removes. So the rest can neither help nor hinder
-// it. Where two pieces overlap, that's their set-up.
+// Some of a group's actions, by position. A piece has every action that changes a fact which it
+// uses, or uses a fact which it removes, so the rest can't help it. Where two pieces overlap,
+// that's their set-up.
 pub type Piece = BitSet
 
 pub data Group { actions: List<Action>, pieces: List<Piece> }
