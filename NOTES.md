@@ -10,7 +10,10 @@ None.
 4. Every action that's started ends, and replaying the plan reaches the goal by its deadline.
 5. Running late within my free slack, or putting the plan off as `plan.runs(delay)` does, never breaks it.
 6. I'm only told that there's no plan when there is none.
-7. A call tries no more than 100,000 states unless I ask for more.
+7. A call tries no more states than its limit, counting everything that it tries. That's 100,000 unless I give another.
+8. No valid plan finishes before the bound, so a plan that's called the shortest is the shortest.
+9. `find_shortest_plan` is never worse than `find_plan` with the same limit.
+10. With the same problem and tolerance, a larger limit never loses the plan, and never gives a later finish or a lower bound.
 
 ## Other rules that a user would notice
 - An action doesn't overlap itself, though it may run again from the tick at which it ends. To bake in two ovens at once, declare an action for each.
@@ -24,4 +27,6 @@ None.
 - A plan may have no steps, if the goal already holds or outside events bring it about.
 - Steps are listed by their starts, and each is as early as it can be, given the order that was chosen for interfering events.
 - Slack keeps that order, so it doesn't reach into a later window. It also stops short of an outside event that would undo the goal.
-- The same problem always gets the same plan.
+- The same arguments always get the same answer, whatever the clock says.
+- Among plans with the same finish, `find_shortest_plan` may return any. It needn't have the fewest steps or the most slack.
+- A try that gave up proves nothing about the bound.
