@@ -31,6 +31,8 @@ pub const finish_gate: Gate = 0
 // Each event has a gate of its own, which keeps a job's starts and ends in step.
 fn event_gate(id: EventId) -> Gate { 1 + id }
 
+pub fn start_gate(job: JobId) -> Gate { event_gate(numbering.start_of(job)) }
+
 pub fn end_gate(job: JobId) -> Gate { event_gate(numbering.end_of(job)) }
 
 pub fn need_gate(task: Task, fact: FactId) -> Gate { fact_gate(task, fact, :need) }
@@ -108,7 +110,7 @@ fn delays_of(task: Task, id: EventId) -> List<Delay> {
         }
       }
     }
-    :end(job) => delays.push(Delay { gate: event_gate(numbering.start_of(job)), lag: 0 })
+    :end(job) => delays.push(Delay { gate: start_gate(job), lag: 0 })
     :outside(_) => delays.push(Delay { gate: finish_gate, lag: 0 })
   }
 
