@@ -4,7 +4,7 @@ pub module
 
 import ./planner/network { Times }
 import ./planner/planning
-import ./planner/search
+import ./planner/search { Budget }
 import ./plans
 import ./problems
 import ./replaying
@@ -55,7 +55,8 @@ pub fn find_plan(problem: Problem, max_states: Size? = 100_000) -> Plan
   }
 
   problems.validate(problem)
-  runs = planning.find_runs(problem, max_states).sorted_by(run => run.start)
+  var budget = Budget { limit: max_states }
+  runs = planning.find_runs(problem, edit budget).sorted_by(run => run.start)
   plans.plan_of(problem, runs) catch _ {
     panic("the planner broke a rule, which is a bug in this package")
   }

@@ -13,11 +13,10 @@ import ./trimming
 // A search tries every mix of unrelated work before it takes back a mistake, so separate parts are
 // best planned separately. But each part then has to wait through the outside events by itself, so
 // we first see whether the whole is easy.
-pub fn find_runs(problem: Problem, max_states: Size?) -> List<Run> fails NoPlan {
+pub fn find_runs(problem: Problem, edit budget: Budget) -> List<Run> fails NoPlan {
   task = Task.new(problem)
   if machines.is_any_overbooked(task) { fail :impossible }
 
-  var budget = Budget { limit: max_states }
   split = Split.new(problem)
   if split.piece_count() > 1 {
     if search.try_briefly(task, edit budget) is some(sequence) { return runs_of(task, sequence) }

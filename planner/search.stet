@@ -49,8 +49,16 @@ type Search {
   has_looped: Bool = false,
 }
 
-// How many states all the searches for one plan may try, and have tried.
+// How many states all the searches for one call may try, and have tried.
 pub data Budget { limit: Size?, spent: Size = 0 }
+
+pub fn Budget.is_used_up(self) -> Bool { @spent == @limit }
+
+// Returns a budget for at most this many more states. Its `spent` has to be copied back afterward.
+pub fn Budget.share(self, states: Size) -> Budget {
+  limit = @spent + states
+  Budget { ..self, limit: min(limit, @limit else limit) }
+}
 
 // One search runs to the end, so it finds a sequence if there is one. But under a tight deadline,
 // it can take very long to undo an early mistake. So it takes turns with short searches, which
@@ -83,8 +91,7 @@ pub fn try_briefly(task: Task, edit budget: Budget) -> List<EventId>? fails NoPl
 
 // Returns none if there's no sequence, or if it takes more than this many states to find.
 pub fn try_within(task: Task, states: Size, edit budget: Budget) -> List<EventId>? {
-  limit = budget.spent + states
-  var share = Budget { ..budget, limit: min(limit, budget.limit else limit) }
+  var share = budget.share(states)
   sequence = some(find_sequence(task, edit share)) catch _ { none }
   budget.spent = share.spent
   sequence
@@ -112,7 +119,7 @@ fn Search.take_turn(edit self, edit budget: Budget) -> List<EventId>? fails NoPl
   for _ in 0..=2 * @task.events.size {
     state = (@root.take() else @next_state()) else fail :impossible
     if state.is_goal(@task) { return @sequence_to(state) }
-    if budget.spent == budget.limit { fail :gave_up(budget.spent) }
+    if budget.is_used_up() { fail :gave_up(budget.spent) }
     budget.spent += 1
     @expand(state)
   }
