@@ -5,6 +5,7 @@ pub module
 import ./planner/network { Times }
 import ./planner/planning
 import ./planner/search { Budget }
+import ./planner/shortening
 import ./plans
 import ./problems
 import ./replaying
@@ -26,6 +27,7 @@ pub type Flaw = replaying.Flaw
 
 pub type Plan = plans.Plan
 pub type Step = plans.Step
+pub type BestPlan = plans.BestPlan
 pub type NoPlan = search.NoPlan
 
 // Finds a plan that reaches the goal by its deadline, though not always the shortest. A hard
@@ -60,6 +62,24 @@ pub fn find_plan(problem: Problem, max_states: Size? = 100_000) -> Plan
   plans.plan_of(problem, runs) catch _ {
     panic("the planner broke a rule, which is a bug in this package")
   }
+}
+
+// Looks for the plan with the earliest finish. It stops once that finish is within `tolerance`
+// ticks of the bound, or once it has tried `max_states` states in all, and returns the best that it
+// has.
+pub fn find_shortest_plan(
+  problem: Problem,
+  max_states: Size? = 100_000,
+  tolerance: Tick = 0,
+) -> BestPlan fails InvalidProblem | NoPlan {
+  problems.validate(problem)
+  var budget = Budget { limit: max_states }
+  best = shortening.shorten(problem, tolerance, edit budget)
+  plan = plans.plan_of(problem, best.runs.sorted_by(run => run.start)) catch _ {
+    panic("these runs have already been replayed")
+  }
+
+  BestPlan { plan, bound: best.bound }
 }
 
 // Checks a plan that you wrote or changed, whose runs may be in any order. Returns the first tick

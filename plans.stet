@@ -23,6 +23,15 @@ pub data Plan {
   finish: Tick,
 }
 
+pub data BestPlan {
+  plan: Plan,
+  // No plan for the problem can finish before this tick.
+  bound: Tick,
+}
+
+// Whether the plan is known to be the shortest. If this is false, it still may be.
+pub fn BestPlan.is_shortest(self) -> Bool { @bound == @plan.finish }
+
 // Returns the steps in the form that `replay` takes. Each is put off by `delay` ticks, or by its
 // total slack if that's less, so they work whatever the delay is.
 pub fn Plan.runs(self, delay: Tick = 0) -> List<Run> {

@@ -1,0 +1,141 @@
+// Examples of the shortest plan and its bound.
+
+import overlap { Action, Endpoint, Length, OutsideEvent, Problem, Tick }
+import ./samples { job, workshop }
+
+// A part can be made in one slow step, or in two quick ones.
+fn two_ways(slow: Length, quick: Length = 1) -> Problem {
+  part = Endpoint { adds: ["part"] }
+  Problem {
+    actions: [
+      Action { name: "slow", duration: slow, at_end: part },
+      Action { name: "prepare", duration: quick, at_end: Endpoint { adds: ["blank"] } },
+      Action {
+        name: "rush",
+        duration: quick,
+        at_start: Endpoint { needs: ["blank"] },
+        at_end: part,
+      },
+    ],
+    goal: ["part"],
+  }
+}
+
+fn open_workshop(jobs: Size, machines: Size) -> Problem {
+  Problem { ..workshop(jobs, machines, 0), deadline: none }
+}
+
+// Returns none if the shortest finish isn't settled.
+fn settled(problem: Problem, max_states: Size? = 100_000) -> Tick? {
+  best = overlap.find_shortest_plan(problem, max_states)
+  expect best.is_shortest() == (best.bound == best.plan.finish)
+  if best.is_shortest() { best.bound } else { none }
+}
+
+// Each step's name, times, free slack and total slack.
+fn steps(problem: Problem) -> Text {
+  overlap.find_shortest_plan(problem).plan.steps
+    .map(step => "{step.action} {step.start}-{step.end} {step.free_slack}/{step.total_slack}")
+    .join(", ")
+}
+
+test "two quick steps are chosen over one slow one" {
+  problem = two_ways(100)
+  expect overlap.find_plan(problem).finish == 100
+  expect settled(problem) == 3
+  expect steps(problem) == "prepare 0-1 0/0, rush 2-3 0/0"
+  expect settled(two_ways(1 << 60, 1 << 58)) == (1 << 59) + 1
+}
+
+test "the deadline still holds, and slack runs up to it" {
+  problem = Problem { ..two_ways(100), deadline: 10 }
+  expect settled(problem) == 3
+  expect steps(problem) == "prepare 0-1 0/7, rush 2-3 7/7"
+  expect overlap.find_shortest_plan(Problem { ..problem, deadline: 2 }) fails :impossible
+}
+
+test "the finish includes a wait for the door to open again" {
+  var problem = Problem {
+    initial: ["door open"],
+    actions: two_ways(5).actions,
+    outside_events: [
+      OutsideEvent { at: 4, removes: ["door open"] },
+      OutsideEvent { at: 50, adds: ["door open"] },
+    ],
+    goal: ["part", "door open"],
+    deadline: 100,
+  }
+
+  expect settled(problem) == 3
+  expect steps(problem) == "prepare 0-1 0/0, rush 2-3 0/0"
+
+  problem.actions.truncate(1)
+  expect settled(problem) == 50
+}
+
+test "the shortest plan may be to wait for a delivery" {
+  var problem = Problem {
+    ..two_ways(39),
+    outside_events: [OutsideEvent { at: 40, adds: ["part"] }],
+  }
+
+  problem.actions.truncate(1)
+  expect settled(problem) == 39
+
+  problem.actions[0].duration = 41
+  expect settled(problem) == 40 and steps(problem) == ""
+}
+
+test "a set-up that thirty chores share is done the quick way" {
+  chores = List.filled_by(30, i => job("chore {i}", 1, ["part"]))
+  problem = Problem {
+    actions: two_ways(100).actions + chores,
+    goal: chores.map(chore => "{chore.name} done"),
+  }
+
+  expect overlap.find_plan(problem).finish == 102
+  expect settled(problem) == 5
+}
+
+test "jobs are spread over the machines" {
+  set_time_limit(120s)
+  expect settled(open_workshop(30, 1)) == 329
+  expect settled(open_workshop(6, 2), max_states: none) == 32
+
+  best = overlap.find_shortest_plan(open_workshop(9, 3))
+  expect best.plan.finish == 32 and 10 <= best.bound <= 32
+}
+
+test "a long job settles a problem whose other work is hard" {
+  var problem = open_workshop(9, 3)
+  problem.actions.push(job("cure", 100))
+  problem.goal.push("cure done")
+  expect settled(problem) == 100
+}
+
+test "it stops as soon as the finish is within the tolerance" {
+  content = overlap.find_shortest_plan(two_ways(100), tolerance: each(97, overlap.max_tick))
+  expect (content.plan.finish, content.bound) == (100, 3) and not content.is_shortest()
+  expect overlap.find_shortest_plan(two_ways(100), tolerance: 96).plan.finish == 3
+}
+
+test "running out of states is only a failure before there's a plan" {
+  expect overlap.find_shortest_plan(two_ways(100), max_states: 0) fails :gave_up(0)
+  expect overlap.find_shortest_plan(two_ways(100), max_states: 1) fails :gave_up(1)
+
+  // The slow plan takes two states, and the quick one four more.
+  for limit in 2..=6 {
+    best = overlap.find_shortest_plan(two_ways(100), max_states: limit)
+    expect (best.plan.finish, best.bound) == (if limit < 6 { 100 } else { 3 }, 3)
+  }
+}
+
+test "a goal that already holds takes no states" {
+  expect settled(Problem { ..two_ways(100), initial: ["part"] }, max_states: 0) == 0
+  expect settled(Problem { goal: [] }, max_states: 0) == 0
+}
+
+test "an invalid problem is refused" {
+  problem = Problem { actions: [job("a", 1), job("a", 2)], goal: [] }
+  expect overlap.find_shortest_plan(problem) fails :duplicate_action("a")
+}
