@@ -14,12 +14,14 @@ import ./splitting { Split }
 // The shortest plan so far, and a tick before which no plan can finish.
 pub data Best { runs: List<Run>, finish: Tick, bound: Tick } where bound <= finish
 
-// Which deadline to try. Each aim gets states in proportion to its weight.
-table Aim | weight: Int {
-  halve   | 2  // Look for a much shorter plan.
-  shave   | 1  // Look for a slightly shorter one.
-  settle  | 4  // Rule out all that's left at once, however many ticks that is.
-  climb   | 1  // Raise the bound as far as is easy.
+// Which deadline to try. Each aim gets states in proportion to its weight, and its allowance is
+// multiplied by `growth` when it gives up. Faster growth repeats less work, but keeps the others
+// waiting longer.
+table Aim | weight: Int | growth: Int {
+  halve   | 2           | 2  // Look for a much shorter plan.
+  shave   | 1           | 2  // Look for a slightly shorter one.
+  settle  | 4           | 4  // Rule out all that's left at once, however many ticks that is.
+  climb   | 1           | 2  // Raise the bound as far as is easy.
 }
 
 data Pursuit {
@@ -100,6 +102,6 @@ fn Pursuit.note_try(edit self, is_decided: Bool, states: Size, gap: Tick) {
   } else if @stride > 0 {
     @stride /= 4
   } else {
-    @allowance *= 2
+    @allowance *= @aim.growth
   }
 }

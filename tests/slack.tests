@@ -73,6 +73,22 @@ test "the model accepts a plan that runs late within its slack, and no later" (s
   }
 }
 
+test "the shortest plan's slack is for the deadline that was given, and not one that was tried" (
+  seed: u64,
+) {
+  set_time_limit(120s)
+  var rng = random.new(seed)
+  for size in 2..=4 {
+    planted = planted_world(edit rng, size)
+    var world = planted.world
+    if rng.chance(0.5) { world.deadline = planted.finish + rng.below(10) }
+
+    plan = overlap.find_shortest_plan(jumbled(world.problem(), edit rng), max_states: none).plan
+    expect_safe_slack(world, plan, edit rng)
+    expect_no_room_to_spare(world, plan)
+  }
+}
+
 fn expect_safe_slack(world: World, plan: Plan, edit rng: Rng) {
   due = world.deadline else plan.finish
   for i, step in plan.steps {
