@@ -117,3 +117,99 @@ pub fn vigil(take last_event: OutsideEvent) -> Problem {
   outside_events: List<OutsideEvent> = [OutsideEvent { at: 1, removes: ["early"] }, last_event]
   Problem { initial: ["early"], actions, outside_events, goal: ["first done"] }
 }
+
+// Each job's operations, as (machine, duration). The shortest plan for them finishes at 549.
+const routes: [[(Int, Int); 6]; 6] = [
+  [(2, 9), (0, 29), (1, 59), (3, 69), (5, 29), (4, 59)],
+  [(1, 79), (2, 49), (4, 99), (5, 99), (0, 99), (3, 39)],
+  [(2, 49), (3, 39), (5, 79), (0, 89), (1, 9), (4, 69)],
+  [(1, 49), (0, 49), (2, 49), (3, 29), (4, 79), (5, 89)],
+  [(2, 89), (1, 29), (4, 49), (5, 39), (0, 29), (3, 9)],
+  [(1, 29), (3, 29), (5, 89), (0, 99), (4, 39), (2, 9)],
+]
+
+pub fn classic_shop() -> Problem {
+  var problem = Problem { initial: numbered("machine", 6), goal: [] }
+  for part, route in routes {
+    problem.initial.push("job {part} at stage 0")
+    problem.goal.push("job {part} at stage {route.size}")
+    for stage, (machine, duration) in route {
+      taken: List<Fact> = ["machine {machine}", "job {part} at stage {stage}"]
+      problem.actions.push(Action {
+        name: "job {part} on machine {machine}",
+        duration,
+        at_start: Endpoint { needs: taken, removes: taken },
+        at_end: Endpoint { adds: ["machine {machine}", "job {part} at stage {stage + 1}"] },
+      })
+    }
+  }
+
+  problem
+}
+
+// Each part is melted, and poured into a mold that's been packed, while another worker holds the
+// gate open. Ticks are minutes, and only the furnaces work outside the five day shifts.
+pub fn foundry(part_count: Size, furnace_count: Size, worker_count: Size) -> Problem {
+  parts = numbered("part", part_count)
+  furnaces = numbered("furnace", furnace_count)
+  workers = numbered("worker", worker_count)
+  var actions = workers.map(worker => hold(worker))
+  for part in parts {
+    for furnace in furnaces {
+      actions.push(melt(part, furnace))
+      for worker in workers { actions.push(pour(part, furnace, worker)) }
+    }
+
+    for worker in workers { actions.push(pack(part, worker)) }
+  }
+
+  var outside_events = List<OutsideEvent>()
+  for day in 0..5 {
+    outside_events.push(OutsideEvent { at: 1440 * day, adds: ["shift"] })
+    outside_events.push(OutsideEvent { at: 1440 * day + 480, removes: ["shift"] })
+  }
+
+  initial = workers + furnaces + parts.map(part => "{part} raw") + ["shut"]
+  Problem { initial, actions, outside_events, goal: parts.map(part => "{part} cast") }
+}
+
+fn hold(worker: Str) -> Action {
+  Action {
+    name: "hold by {worker}",
+    duration: 25,
+    at_start: Endpoint { needs: [worker, "shut"], adds: ["open"], removes: [worker, "shut"] },
+    throughout: ["shift"],
+    at_end: Endpoint { adds: [worker, "shut"], removes: ["open"] },
+  }
+}
+
+fn melt(part: Str, furnace: Str) -> Action {
+  taken: List<Fact> = [furnace, "{part} raw"]
+  Action {
+    name: "melt {part} in {furnace}",
+    duration: 60,
+    at_start: Endpoint { needs: taken, removes: taken },
+    at_end: Endpoint { adds: ["{part} molten in {furnace}"] },
+  }
+}
+
+fn pour(part: Str, furnace: Str, worker: Str) -> Action {
+  taken: List<Fact> = ["{part} molten in {furnace}", worker]
+  Action {
+    name: "pour {part} from {furnace} by {worker}",
+    duration: 10,
+    at_start: Endpoint { needs: taken + ["{part} mold"], removes: taken },
+    throughout: ["open", "shift"],
+    at_end: Endpoint { adds: ["{part} cast", furnace, worker] },
+  }
+}
+
+fn pack(part: Str, worker: Str) -> Action {
+  Action {
+    name: "pack {part} by {worker}",
+    duration: 40,
+    at_start: Endpoint { needs: [worker], removes: [worker] },
+    throughout: ["shift"],
+    at_end: Endpoint { adds: ["{part} mold", worker] },
+  }
+}

@@ -14,14 +14,12 @@ import ./splitting { Split }
 // The shortest plan so far, and a tick before which no plan can finish.
 pub data Best { runs: List<Run>, finish: Tick, bound: Tick } where bound <= finish
 
-// Which deadline to try. Each aim gets states in proportion to its weight, and its allowance is
-// multiplied by `growth` when it gives up. Faster growth repeats less work, but keeps the others
-// waiting longer.
-table Aim | weight: Int | growth: Int {
-  halve   | 2           | 2  // Look for a much shorter plan.
-  shave   | 1           | 2  // Look for a slightly shorter one.
-  settle  | 4           | 4  // Rule out all that's left at once, however many ticks that is.
-  climb   | 1           | 2  // Raise the bound as far as is easy.
+// Which deadline to try. Each aim gets states in proportion to its weight.
+table Aim | weight: Int {
+  halve   | 3  // Look for a much shorter plan.
+  shave   | 1  // Look for a slightly shorter one.
+  settle  | 8  // Rule out all that's left at once, however many ticks that is.
+  climb   | 1  // Raise the bound as far as is easy.
 }
 
 data Pursuit {
@@ -33,6 +31,10 @@ data Pursuit {
   // How far above the bound a climb tries next.
   stride: Int = 0,
 }
+
+// An aim's allowance is multiplied by this when it gives up. Each try starts afresh, so faster
+// growth repeats less work, but it keeps the other aims waiting longer.
+const growth = 4
 
 // Setting up a try takes about as long as this many states.
 const try_cost = 10
@@ -102,6 +104,6 @@ fn Pursuit.note_try(edit self, is_decided: Bool, states: Size, gap: Tick) {
   } else if @stride > 0 {
     @stride /= 4
   } else {
-    @allowance *= @aim.growth
+    @allowance *= growth
   }
 }

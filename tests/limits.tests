@@ -6,6 +6,7 @@ import ./samples { workshop }
 test "a call gives up at 100,000 states if it isn't given a limit" {
   set_time_limit(120s)
   expect overlap.find_plan(workshop(9, 3, 31)) fails :gave_up(100_000)
+  expect overlap.find_shortest_plan(workshop(9, 3, 31)) fails :gave_up(100_000)
 }
 
 test "a limit of none lets the search run to its end" {

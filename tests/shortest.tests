@@ -1,6 +1,8 @@
-// Examples of the shortest plan and its bound.
+// Examples of the shortest plan and its bound. test/shortest_calls.stet has the largest.
 
 import overlap { Action, Endpoint, Length, OutsideEvent, Problem, Tick }
+import ../bench/workloads { classic_shop, foundry }
+import ./rewording { stretched }
 import ./samples { job, workshop }
 
 // A part can be made in one slow step, or in two quick ones.
@@ -111,6 +113,33 @@ test "a long job settles a problem whose other work is hard" {
   problem.actions.push(job("cure", 100))
   problem.goal.push("cure done")
   expect settled(problem) == 100
+}
+
+test "with no limit, a hard shop is brought within the tolerance" {
+  best = overlap.find_shortest_plan(classic_shop(), max_states: none, tolerance: 150)
+  expect best.plan.finish - 150 <= best.bound <= 549
+}
+
+test "a larger limit never gives the shop a later finish or a lower bound" {
+  set_time_limit(120s)
+  var finish = overlap.find_plan(classic_shop()).finish, bound = 0
+  expect finish == 769
+  for limit in [100, 300, 1000, 3000, 10_000, 30_000] {
+    best = overlap.find_shortest_plan(classic_shop(), limit)
+    expect bound <= best.bound <= 549 <= best.plan.finish <= finish
+    finish = best.plan.finish
+    bound = best.bound
+  }
+}
+
+test "two castings are done on the first day" {
+  set_time_limit(120s)
+  problem = foundry(2, 1, 2)
+  expect overlap.find_plan(problem).finish == 1466
+  expect settled(problem) == 144
+
+  // The four single ticks between its steps don't stretch.
+  expect settled(stretched(problem, 1 << 47)) == (140 << 47) + 4
 }
 
 test "it stops as soon as the finish is within the tolerance" {
