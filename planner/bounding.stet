@@ -13,11 +13,28 @@ pub fn plain_bound(take problem: Problem, met: Tick) -> Tick {
   var low: Tick = 0, high = met
   while low < high {
     middle = (low + high) / 2
-    problem.deadline = middle
+    problem.deadline = last_chance(problem, middle)
     if is_plainly_impossible(Task.new(problem)) { low = middle + 1 } else { high = middle }
   }
 
   low
+}
+
+// A plan can't finish while the goal lacks a fact that only outside events add. If the deadline
+// falls in such a wait, this returns an earlier one that allows the same plans, and is easier to
+// rule out.
+pub fn last_chance(problem: Problem, deadline: Tick) -> Tick {
+  provided = Set.of(problem.actions.flat_map(action => action.at_start.adds + action.at_end.adds))
+  awaited = Set.of(problem.goal).difference(provided)
+  var missing = awaited.difference(Set.of(problem.initial)), chance: Tick = 0
+  for event in numbering.merge_by_tick(problem.outside_events) {
+    if event.at > deadline { break }
+    if missing.is_empty() and event.at > 0 { chance = event.at - 1 }
+    missing.extend(event.removes.filter(fact => awaited.has(fact)))
+    for fact in event.adds { missing.swap_remove(fact) }
+  }
+
+  if missing.is_empty() { deadline } else { chance }
 }
 
 // Whether a machine has too much work, or a chain of steps is too long.

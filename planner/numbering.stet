@@ -125,7 +125,7 @@ pub fn useful_actions(problem: Problem) -> List<Action> {
 }
 
 // The goal can't be reached between two outside events that share a tick, so they count as one.
-fn merge_by_tick(events: [OutsideEvent]) -> List<OutsideEvent> {
+pub fn merge_by_tick(events: [OutsideEvent]) -> List<OutsideEvent> {
   var merged = Map<Tick, OutsideEvent>()
   for event in events {
     edit whole = merged.get_or_insert(event.at, OutsideEvent { at: event.at })

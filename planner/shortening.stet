@@ -67,7 +67,7 @@ fn with_small_groups_first(problem: Problem) -> Problem {
 
 // Returns false if the try gave up, which says nothing about the bound.
 fn Best.try_deadline(edit self, problem: Problem, deadline: Tick, edit budget: Budget) -> Bool {
-  hurried = Problem { ..problem, deadline }
+  hurried = Problem { ..problem, deadline: bounding.last_chance(problem, deadline) }
   runs = planning.find_runs(hurried, edit budget) catch reason {
     if reason is :gave_up(_) { return false }
     @bound = deadline + 1

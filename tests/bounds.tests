@@ -2,7 +2,7 @@
 
 import overlap { BestPlan, NoPlan, Problem, Tick }
 import random { Rng }
-import ./model { World, random_world }
+import ./model { Change, Facts, World, random_world }
 import ./planting { nearly_a_machine, planted_world }
 import ./rewording { jumbled, stretched }
 import ./sites { site }
@@ -93,6 +93,33 @@ fn expect_settled_when_stretched(seed: u64) {
     best = overlap.find_shortest_plan(stretched(world.problem(), factor))
     expect best.is_shortest() and best.plan.finish <= soonest * factor
   }
+}
+
+test "a goal that needs a door is settled, however long the door stays shut" (seed: u64) {
+  set_time_limit(120s)
+  var rng = random.new(seed)
+  planted = planted_world(edit rng, rng.between(2, 3))
+  door: Facts = 1 << 31
+  shuts = rng.below(planted.finish + 2)
+  opens = shuts + rng.between(1, 10)
+
+  var world = planted.world
+  world.initial |= door
+  world.goal |= door
+  world.outside.extend([(shuts, Change { removes: door }), (opens, Change { adds: door })])
+  if rng.chance(0.2) { world.activities[0].first.adds |= door }
+  if rng.chance(0.2) { world.activities[0].last.adds |= door }
+  soonest = world.soonest_finish() else return
+
+  var problem = world.problem()
+  best = overlap.find_shortest_plan(jumbled(problem, edit rng))
+  expect best.is_shortest() and best.bound == soonest
+
+  // An outside event that comes after the door opens might undo the goal during a longer wait.
+  if opens < world.last_outside_tick() { return }
+  problem.outside_events[world.outside.size - 1].at = overlap.max_tick
+  late = overlap.find_shortest_plan(problem)
+  expect late.is_shortest() and min(late.bound, opens) == min(soonest, opens)
 }
 
 test "the bound never passes a known plan of up to sixteen actions" {

@@ -115,6 +115,37 @@ test "a long job settles a problem whose other work is hard" {
   expect settled(problem) == 100
 }
 
+test "so does a long wait for a door" {
+  var problem = open_workshop(9, 3)
+  problem.initial.push("door open")
+  problem.goal.push("door open")
+  problem.outside_events = [
+    OutsideEvent { at: each(0, 4), removes: ["door open"] },
+    OutsideEvent { at: overlap.max_tick, adds: ["door open"] },
+  ]
+
+  expect settled(problem) == overlap.max_tick
+}
+
+// It takes a search to see that the van has to come back, since it's at home to begin with.
+test "the bound allows for a round trip, beside other work that's hard" {
+  set_time_limit(120s)
+  var problem = open_workshop(9, 3)
+  for (from, to) in [("home", "town"), ("town", "home")] {
+    problem.actions.push(Action {
+      name: "drive to {to}",
+      duration: 12,
+      at_start: Endpoint { needs: [from], removes: [from] },
+      at_end: Endpoint { adds: [to] },
+    })
+  }
+
+  problem.actions.push(job("load", 2, ["town"]))
+  problem.initial.push("home")
+  problem.goal.extend(["home", "load done"])
+  expect 28 <= overlap.find_shortest_plan(problem).bound <= 32
+}
+
 test "with no limit, a hard shop is brought within the tolerance" {
   best = overlap.find_shortest_plan(classic_shop(), max_states: none, tolerance: 150)
   expect best.plan.finish - 150 <= best.bound <= 549
