@@ -72,10 +72,35 @@ pub fn find_shortest_plan(
   max_states: Size? = 100_000,
   tolerance: Tick = 0,
 ) -> BestPlan fails InvalidProblem | NoPlan {
+  claim (fails InvalidProblem) == not problems.is_valid(problem)
+  claim if succeeds { result.bound <= result.plan.finish }
+  claim if succeeds and max_states is none { result.plan.finish <= result.bound + tolerance }
+
+  // The plan keeps all the promises that `find_plan` makes, for the problem as it was given.
+  claim if succeeds {
+    replaying.solves(problem, result.plan.runs(), result.plan.finish)
+  }
+
+  claim if succeeds { result.plan.is_well_listed(problem.actions) }
+  claim if succeeds {
+    horizon = problem.horizon(result.plan.finish)
+    problem.may_slip(result.plan.finish, horizon) and every late: List<Run> {
+      if result.plan.has_slack_for(late) { replaying.works_by(problem, late, horizon) }
+    }
+  }
+
+  claim if succeeds {
+    every delay: Tick { result.plan.has_slack_for(result.plan.runs(delay)) }
+  }
+
+  claim if succeeds {
+    result.plan.withholds_no_slack(problem, result.plan.runs(), problem.horizon(result.plan.finish))
+  }
+
   problems.validate(problem)
   var budget = Budget { limit: max_states }
   best = shortening.shorten(problem, tolerance, edit budget)
-  plan = plans.plan_of(problem, best.runs.sorted_by(run => run.start)) catch _ {
+  plan = plans.plan_of(problem, best.runs) catch _ {
     panic("these runs have already been replayed")
   }
 

@@ -14,6 +14,8 @@ import ./trimming
 // best planned separately. But each part then has to wait through the outside events by itself, so
 // we first see whether the whole is easy.
 pub fn find_runs(problem: Problem, edit budget: Budget) -> List<Run> fails NoPlan {
+  claim budget.follows(old budget)
+
   task = Task.new(problem)
   if machines.is_any_overbooked(task) { fail :impossible }
 
@@ -36,6 +38,8 @@ pub fn find_runs(problem: Problem, edit budget: Budget) -> List<Run> fails NoPla
 // become leaders, which are planned first, and together. At worst, that comes to the whole group.
 fn plan_in_pieces(problem: Problem, split: Split, group: Group, edit budget: Budget) -> List<Run>
     fails NoPlan {
+  claim budget.follows(old budget)
+
   var leaders = BitSet.new()
   loop {
     var draft = Draft { problem, split, group }

@@ -52,6 +52,13 @@ type Search {
 // How many states all the searches for one call may try, and have tried.
 pub data Budget { limit: Size?, spent: Size = 0 }
 
+// Whether this budget could come of spending from an earlier one, without going over its limit.
+pub spec fn Budget.follows(self, earlier: Budget) -> Bool {
+  @limit == earlier.limit
+    and earlier.spent <= @spent
+    and if @limit is some(limit) and earlier.spent <= limit { @spent <= limit }
+}
+
 pub fn Budget.is_used_up(self) -> Bool { @spent == @limit }
 
 // Returns a budget for at most this many more states. Its `spent` has to be copied back afterward.
@@ -68,6 +75,8 @@ pub fn Budget.share(self, states: Size) -> Budget {
 // tick and always seems near the goal. So once it has looped, a search that shuns loops takes turns
 // too. That one can't replace it, since it's slow to find a plan that needs them.
 pub fn find_sequence(task: Task, edit budget: Budget) -> List<EventId> fails NoPlan {
+  claim budget.follows(old budget)
+
   gates = Gates.new(task)
   var rng = random.new(0)
   no_handicaps = List.filled(task.events.size, 0)
@@ -116,6 +125,8 @@ fn Search.new(
 // Returns none if the turn ends first. It's long enough to play each event and make as many
 // mistakes.
 fn Search.take_turn(edit self, edit budget: Budget) -> List<EventId>? fails NoPlan {
+  claim budget.follows(old budget)
+
   for _ in 0..=2 * @task.events.size {
     state = (@root.take() else @next_state()) else fail :impossible
     if state.is_goal(@task) { return @sequence_to(state) }

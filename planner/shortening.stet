@@ -4,7 +4,7 @@
 // the states. So several aims take turns, and each try has an allowance. None of that depends on
 // the call's limit, which only cuts the tries short, so a larger limit can't give a worse answer.
 
-import ../problems { Problem, Tick }
+import ../problems { Action, Problem, Tick }
 import ../replaying { Run }
 import ./bounding
 import ./planning
@@ -13,6 +13,11 @@ import ./splitting { Split }
 
 // The shortest plan so far, and a tick before which no plan can finish.
 pub data Best { runs: List<Run>, finish: Tick, bound: Tick } where bound <= finish
+
+spec fn Best.is_for(self, problem: Problem) -> Bool {
+  replaying.solves(problem, @runs, @finish)
+    and every i in 1..@runs.size { @runs[i - 1].start <= @runs[i].start }
+}
 
 // Which deadline to try. Each aim gets states in proportion to its weight.
 table Aim | weight: Int {
@@ -40,18 +45,26 @@ const growth = 4
 const try_cost = 10
 
 pub fn shorten(problem: Problem, tolerance: Tick, edit budget: Budget) -> Best fails NoPlan {
-  runs = planning.find_runs(problem, edit budget)
+  claim if succeeds { result.is_for(problem) }
+  claim if succeeds {
+    result.finish - result.bound <= tolerance or budget.is_used_up()
+  }
+
+  claim budget.follows(old budget)
+
+  runs = planning.find_runs(problem, edit budget).sorted_by(run => run.start)
   finish = finish_of(problem, runs)
   var best = Best { runs, finish, bound: bounding.plain_bound(problem, finish) }
 
   // This is enough to play the plan's events, and make as many mistakes.
   allowance = 2 * (2 * runs.size + problem.outside_events.size) + 1
   var pursuits = Aim.all.map(aim => Pursuit { aim, allowance })
-  reordered = with_small_groups_first(problem)
   while best.finish - best.bound > tolerance and not budget.is_used_up() {
+    invariant best.is_for(problem) and budget.follows(old budget)
+
     edit pursuit = pursuits.min_by(each => each.cost / each.aim.weight) else panic("there are aims")
     var share = budget.share(pursuit.allowance)
-    is_decided = best.try_deadline(reordered, pursuit.deadline(best, tolerance), edit share)
+    is_decided = best.try_deadline(problem, pursuit.deadline(best, tolerance), edit share)
     pursuit.note_try(is_decided, share.spent - budget.spent, best.finish - best.bound)
     budget.spent = share.spent
   }
@@ -60,26 +73,35 @@ pub fn shorten(problem: Problem, tolerance: Tick, edit budget: Budget) -> Best f
 }
 
 // If a small group can't meet a deadline, that should show before a large one uses up the try.
-fn with_small_groups_first(problem: Problem) -> Problem {
-  groups = Split.new(problem).groups.sorted_by(group => group.actions.size)
-  Problem { ..problem, actions: groups.flat_map(group => group.actions) }
+fn small_groups_first(problem: Problem) -> List<Action> {
+  Split.new(problem).groups.sorted_by(group => group.actions.size).flat_map(group => group.actions)
 }
 
 // Returns false if the try gave up, which says nothing about the bound.
 fn Best.try_deadline(edit self, problem: Problem, deadline: Tick, edit budget: Budget) -> Bool {
-  hurried = Problem { ..problem, deadline: bounding.last_chance(problem, deadline) }
+  claim if (old self).is_for(problem) { @is_for(problem) }
+  claim budget.follows(old budget)
+
+  hurried = Problem {
+    ..problem,
+    actions: small_groups_first(problem),
+    deadline: bounding.last_chance(problem, deadline),
+  }
+
   runs = planning.find_runs(hurried, edit budget) catch reason {
     if reason is :gave_up(_) { return false }
     @bound = deadline + 1
     return true
   }
 
-  @finish = finish_of(hurried, runs)
-  @runs = runs
+  @runs = runs.sorted_by(run => run.start)
+  @finish = finish_of(problem, @runs)
   true
 }
 
 fn finish_of(problem: Problem, runs: [Run]) -> Tick {
+  claim replaying.solves(problem, runs, result)
+
   replaying.replay(problem, runs) catch _ {
     panic("the planner broke a rule, which is a bug in this package")
   }
