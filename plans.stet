@@ -132,6 +132,8 @@ pub fn plan_of(problem: Problem, runs: [Run]) -> Plan fails InvalidProblem | Fla
     if plan.has_slack_for(late) { replaying.works_by(problem, late, horizon) }
   } by {
     delays = delays_between(runs, late)
+
+    // Either kind of slack stays within the leeway, which keeps the events in order.
     slack_is_admitted(plan, leeway, runs, late)
     replaying.late_runs_work(problem, runs, finish, late, delays.all, horizon)
   }
