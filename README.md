@@ -42,14 +42,48 @@ pour: 11 to 16, slack 3
 ```
 demo/main.stet is a longer example, which draws its plan. Build it with `stet build demo/main.stet -o tmp/demo`.
 
+## The shortest plan
+`find_plan` stops at the first plan that meets the deadline, which may be far from the shortest. Use it when any such plan will do, since it's much quicker. Use `find_shortest_plan` when the finish matters. It also returns a **bound**, which is a tick before which no plan can finish.
+
+```stet
+import local/overlap { Action, Endpoint, Problem }
+
+fn main() {
+  part = Endpoint { adds: ["part"] }
+  problem = Problem {
+    actions: [
+      Action { name: "slow", duration: 100, at_end: part },
+      Action { name: "prepare", duration: 1, at_end: Endpoint { adds: ["blank"] } },
+      Action { name: "rush", duration: 1, at_start: Endpoint { needs: ["blank"] }, at_end: part },
+    ],
+    goal: ["part"],
+  }
+
+  Console.print("first: {overlap.find_plan(problem).finish}")
+
+  best = overlap.find_shortest_plan(problem)
+  Console.print("best: {best.plan.finish}, bound: {best.bound}, shortest: {best.is_shortest()}")
+}
+```
+```text
+first: 100
+best: 3, bound: 3, shortest: true
+```
+- **It stops** once the finish is no more than `tolerance` ticks above the bound, or when its states run out. Either way you get the best plan and bound so far. With no limit and no tolerance, the plan is the shortest.
+- **`is_shortest()`** is true just when the bound equals the finish. Otherwise the shortest finish is somewhere from the one to the other.
+- **It's never worse than `find_plan`** with the same `max_states`, and fails just when that does. A larger limit never gives a later finish or a lower bound.
+- **The bound** always allows for a chain of steps, each of which needs a fact that isn't initial from the one before. It also allows for the work on one machine, counted as for an overbooked machine below, and for a wait for a goal fact that only outside events add. Anything more takes states.
+- **Slack** runs up to your own deadline, or with none, up to the finish.
+
 ## The calls
 | Call | What it does |
 |-|-|
 | `find_plan(problem, max_states)` | Returns a `Plan`, with its `steps` and its `finish`. It fails with `:impossible` if there's no plan, or with `:gave_up` once it has tried `max_states` states. If you leave that out, it's 100,000. Pass `none` for no limit. |
+| `find_shortest_plan(problem, max_states, tolerance)` | Returns a `BestPlan`, with the shortest `plan` that it found and a `bound`. `max_states` is as above, and covers all that the call tries. `tolerance` is 0 if you leave it out. |
 | `replay(problem, runs)` | Checks a plan that you wrote or changed. It returns the finish, or fails with a `Flaw` that says what went wrong. |
 | `plan.runs(delay)` | Returns the steps in the form that `replay` takes. With a `delay`, each starts that much later, or as late as its total slack allows. |
 
-The first two fail with an `InvalidProblem` if two actions share a name, or if an action or the outside events contradict themselves.
+The first three fail with an `InvalidProblem` if two actions share a name, or if an action or the outside events contradict themselves.
 
 ## What a plan obeys
 - **Time** is in whole ticks, from 0 to 2^60. An action takes at least one. It may run many times, but doesn't overlap itself.
@@ -67,7 +101,7 @@ Each step has two kinds of slack. It can start up to `free_slack` ticks late wit
 | Something must not hold | Keep an opposite fact, such as "valve shut". |
 
 ## Speed
-The plan meets the deadline, but isn't always the shortest. For a shorter one, set an earlier deadline.
+`find_shortest_plan` does what `find_plan` does, and then tries earlier deadlines. On all but small or plain problems it uses every state that it's allowed. 100,000 take 2 s for a shop of 36 actions, 7 s for a foundry of 91, and about a minute for a shop of 1,000. Ruling out a shorter plan is the hard part, and takes a few times the states that `find_plan` would need for that one deadline. So six tangled actions can be too many for the default limit, and with no limit, a shop of 16 actions that may each be repeated took three minutes. A tolerance can save most of that work. The rest of this section is about `find_plan`, and so about each try too.
 
 In bench/main.stet, a job shop of 1,000 actions takes about a second, and choosing 150 delivery steps from 4,000 actions takes about four. Time grows at least with the square of the number of events, so waiting through 1,000 outside events takes 0.1 s, and 10,000 take 15 s. Those that come after the finish cost less, but 70,000 still take half a minute. It grows with the cube of the number of actions that run at once, so 100 pours with a valve each take under a second, and 200 take four.
 
@@ -84,16 +118,17 @@ Pieces of work are planned one at a time if they share no changing facts, or onl
 
 ## What's proved and what's tested
 **Proved**, for calls that return:
-- Both calls fail with an `InvalidProblem` just when two actions share a name, one end of an action adds and removes the same fact, a start removes a fact that its action needs throughout, or outside events add and remove a fact at one tick (problems.stet).
+- All three calls fail with an `InvalidProblem` just when two actions share a name, one end of an action adds and removes the same fact, a start removes a fact that its action needs throughout, or outside events add and remove a fact at one tick (problems.stet).
 - For a valid problem, `replay` accepts exactly the plans that obey the rules above, and returns their finish (rules.stet). In such a plan, each action has what it needs at its start, at its end and at every tick in between.
-- **Slack is safe.** A plan from `find_plan` still works as `plan.runs(delay)`, for any delay. It also works if each step uses any part of its free slack, whatever the others do with theirs. Either way it finishes by the deadline, or with no deadline, by `plan.finish`. Mixing the two kinds of slack isn't covered.
+- **Slack is safe.** A plan from either planning call still works as `plan.runs(delay)`, for any delay. It also works if each step uses any part of its free slack, whatever the others do with theirs. Either way it finishes by the deadline, or with no deadline, by `plan.finish`. Mixing the two kinds of slack isn't covered.
 - **No slack is held back.** No step could be given more of either kind, as long as interfering events and repeats of an action keep their order, and every step ends in time. That means by the deadline, or with none by the finish, and before a later outside event undoes the goal (lateness.stet). Another order might leave more.
 - Steps are listed by their starts, and each one's `end` is its start plus its action's duration.
+- With no limit, the finish that `find_shortest_plan` returns is within the tolerance of its bound. With a limit, it's further off only if the count of states has reached that limit. The count never passes the limit, in either planning call, but it's only tested that every state is counted.
 - The scheduler's solver returns the earliest or the latest times that keep the gaps it was given, and finds none only if those contradict each other (planner/network.stet).
 
-Nothing is proved about the search, or about how its answer becomes start times. Nor is it proved that a call returns, and doesn't panic or run forever.
+Nothing else is proved about the search, or about how its answer becomes start times. So it isn't proved that no plan finishes before the bound. Nor is it proved that a call returns, and doesn't panic or run forever.
 
-**Checked on every call:** `find_plan` replays its plan on time, which also gives its `finish`. It would panic rather than return a plan that failed. The proofs about slack start from that check.
+**Checked on every call:** Each planning call replays its plan on time, which also gives its `finish`. It would panic rather than return a plan that failed, or one that finished before its bound. The proofs about slack start from that check.
 
 **Only tested:**
 - The search ends, passes that check, and says `:impossible` only when there's no plan.
@@ -103,6 +138,11 @@ Nothing is proved about the search, or about how its answer becomes start times.
   - Pieces that share a set-up are compared with the model too. Thirty chores after a set-up must get the same answer as two.
   - The rule for an overbooked machine is tried a tick either side of its limit, and compared with the model on problems that just miss its conditions.
   - Anything larger is tested by examples alone.
+- No plan finishes before the bound.
+  - `find_shortest_plan` is compared with the model on random problems of up to 5 actions, with many limits and tolerances. The same runs check that it's no worse than `find_plan`, or than with a smaller limit.
+  - Such problems must still be settled when their times are stretched almost to 2^60.
+  - On problems of up to 16 actions, the bound must not pass a known plan's finish.
+  - It must equal the length of a random chain of steps. Otherwise, how good the plan and the bound are is tested by examples, and test/shortest_calls.stet times the largest.
 - Each step starts as early as its order allows. That's compared with the same model.
 - Three or four jobs that can keep each other going get through 100,000 states in under 10 s, or return a plan of up to 2,000 steps (test/short_calls.stet).
 - `max_states` and its default, and the details in an `InvalidProblem` or a `Flaw`, are tested by examples alone.
