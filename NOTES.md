@@ -1,7 +1,7 @@
 # Notes
 
 ## Open questions about the spec
-None.
+- Programs that use no earliest start or due tick should need no change, but a flaw has to say which of the two a run broke. That takes two new cases of `Flaw`, so a program that matches every case with no `else` needs two more arms. Is that acceptable?
 
 ## Rules that must always hold
 1. An action has the facts that it needs when it starts and when it ends.
@@ -14,10 +14,15 @@ None.
 8. No valid plan finishes before the bound, so a plan that's called the shortest is the shortest.
 9. `find_shortest_plan` is never worse than `find_plan` with the same limit.
 10. With the same problem and tolerance, a larger limit never loses the plan, and never gives a later finish or a lower bound.
+11. No step in a returned plan starts before its action's earliest start, or ends after its due tick.
+12. Replaying never accepts a run that does.
 
 ## Other rules that a user would notice
 - An action doesn't overlap itself, though it may run again from the tick at which it ends. To bake in two ovens at once, declare an action for each.
-- The goal has one optional deadline. A part that's due sooner is written as an outside event that removes a fact which that part needs.
+- The goal has one optional deadline. A part that's due sooner is written as a due tick on each action that could make it.
+- An action's earliest start and due tick apply to every run of it. They aren't events, and don't force it to run.
+- If they leave an action too little time, it can't run, and the problem is still valid.
+- If a plan has several flaws, replaying may report any one.
 - The goal needn't last until the deadline. Once it's reached, an outside event may undo it.
 - Total slack is for choosing times in advance, and may need an earlier step to start late.
 - Two events may make the same change at one tick. But adding a fact interferes with needing it, even if it already holds.
@@ -25,8 +30,8 @@ None.
 - Outside events may be listed in any order, and may fall after the deadline.
 - Facts and action names match only if they're spelled exactly alike. A fact that's neither initial nor added by anything never holds, and isn't an error.
 - A plan may have no steps, if the goal already holds or outside events bring it about.
-- Steps are listed by their starts, and each is as early as it can be, given the order that was chosen for interfering events.
-- Slack keeps that order, so it doesn't reach into a later window. It also stops short of an outside event that would undo the goal.
+- Steps are listed by their starts, and each is as early as it can be, given the earliest starts and the order that was chosen for interfering events.
+- Slack keeps that order, so it doesn't reach into a later window. It also stops short of an outside event that would undo the goal, and never lets a step end after it's due.
 - The same arguments always get the same answer, whatever the clock says.
 - Among plans with the same finish, `find_shortest_plan` may return any. It needn't have the fewest steps or the most slack.
 - A try that gave up proves nothing about the bound.
