@@ -18,6 +18,8 @@ pub data Action {
   at_start: Endpoint = Endpoint {},
   throughout: List<Fact> = [],
   at_end: Endpoint = Endpoint {},
+  // Every run starts at or after this tick.
+  earliest_start: Tick = 0,
 }
 
 // Something that happens at a known tick, whatever the plan does.

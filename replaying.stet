@@ -20,6 +20,7 @@ pub type Flaw =
   | unmet_need(Tick, Cause, Fact)
   | interrupted(Tick, Run, Fact)
   | goal_not_reached
+  | starts_too_early(Run)
 
 Cause is Shown {
   fn text(self) -> Text {
@@ -42,6 +43,8 @@ Flaw is Shown {
       :unmet_need(tick, cause, fact) => "at tick {tick}, {cause} lacks \"{fact}\""
       :interrupted(tick, run, fact) => "at tick {tick}, \"{run.action}\" loses \"{fact}\""
       :goal_not_reached => "the goal isn't reached in time"
+      :starts_too_early(run) =>
+        "\"{run.action}\" starts at tick {run.start}, before its earliest start"
     }
   }
 }
@@ -69,6 +72,7 @@ pub fn replay(problem: Problem, runs: [Run]) -> Tick fails InvalidProblem | Flaw
 
   problems.validate(problem)
   timeline = timeline_of(problem, runs)
+  timeline.check_windows()
   timeline.check_ends(problem.last_tick())
   timeline.check_repeats()
   timeline.check_instants()
@@ -157,6 +161,14 @@ fn Timeline.holds_after(self, fact: Fact, tick: Int) -> Bool {
 
   (last_removal < 0 and @initial.has(fact))
     or @events.any(event => last_removal < event.at <= tick and event.adds.has(fact))
+}
+
+fn Timeline.check_windows(self) fails Flaw {
+  claim succeeds == @keeps_windows()
+
+  for span in @spans {
+    if span.start < span.action.earliest_start { fail :starts_too_early(span.run()) }
+  }
 }
 
 fn Timeline.check_ends(self, last_tick: Tick) fails Flaw {

@@ -65,7 +65,15 @@ spec fn Event.ends(self, span: Span) -> Bool {
 }
 
 spec fn Timeline.is_lawful(self) -> Bool {
-  @meets_needs() and @keeps_facts_throughout() and @separates_interference() and @spaces_repeats()
+  @meets_needs()
+    and @keeps_facts_throughout()
+    and @separates_interference()
+    and @spaces_repeats()
+    and @keeps_windows()
+}
+
+spec fn Timeline.keeps_windows(self) -> Bool {
+  every span in @spans { span.action.earliest_start <= span.start }
 }
 
 // A fact holds if it held at first or has been added, and nothing has removed it since.

@@ -27,7 +27,7 @@ pub fn Forecast.new(
 ) -> Forecast {
   var forecast = Forecast {
     times: List.filled_by(task.events.size, id => if base == :tick_zero {
-      Int(task.outside_tick(id) else 0)
+      Int(task.first_tick_of(id))
     } else {
       unbound
     }),

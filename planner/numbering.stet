@@ -15,7 +15,7 @@ pub type Kind = start(JobId) | end(JobId) | outside(Tick)
 pub data Event { kind: Kind, needs: List<FactId>, adds: List<FactId>, removes: List<FactId> }
 
 // An action that could help to reach the goal.
-pub data Job { name: Text, duration: Length, throughout: List<FactId> }
+pub data Job { name: Text, duration: Length, throughout: List<FactId>, earliest_start: Tick }
 
 pub data Task {
   fact_count: Size,
@@ -32,8 +32,13 @@ pub data Task {
 pub fn Task.new(problem: Problem) -> Task {
   var ids = Map<Fact, FactId>(), jobs = List<Job>(), events = List<Event>()
   for job, action in useful_actions(problem) {
-    throughout = number(edit ids, action.throughout)
-    jobs.push(Job { name: action.name, duration: action.duration, throughout })
+    jobs.push(Job {
+      name: action.name,
+      duration: action.duration,
+      throughout: number(edit ids, action.throughout),
+      earliest_start: action.earliest_start,
+    })
+
     events.push(Event {
       kind: :start(job),
       needs: number(edit ids, action.start_needs()),
@@ -84,11 +89,30 @@ pub fn Task.partner_of(self, id: EventId) -> EventId? {
 // would take over 2^32 jobs, one after another.
 pub fn Task.is_open_ended(self) -> Bool {
   @last_tick == problems.max_tick
-    and @jobs.all(job => job.duration < 1 << 25)
+    and @jobs.all(job => job.duration < 1 << 25 and job.earliest_start <= far_future / 2)
     and not @events.any(event => event.kind is :outside(tick) and tick > far_future / 2)
 }
 
+// From this tick on, no job that could run has to wait for its earliest start.
+pub fn Task.last_release(self) -> Tick {
+  var last: Tick = 0
+  for id, job in @jobs {
+    if job.earliest_start <= @expiries[start_of(id)] { last = max(last, job.earliest_start) }
+  }
+
+  last
+}
+
 pub fn Task.first_outside(self) -> EventId { 2 * @jobs.size }
+
+// The event can't happen before this tick, even if nothing else holds it up.
+pub fn Task.first_tick_of(self, id: EventId) -> Tick {
+  match @events[id].kind {
+    :start(job) => @jobs[job].earliest_start
+    :end(_) => 0
+    :outside(tick) => tick
+  }
+}
 
 // Returns none if the id isn't an outside event's, as when it's past the last of them.
 pub fn Task.outside_tick(self, id: EventId) -> Tick? {

@@ -50,7 +50,7 @@ fn Schedule.add(edit self, task: Task, event: EventId) -> Occurrence {
       }
 
       @jobs.push(job)
-      @floors.push(0)
+      @floors.push(task.jobs[job].earliest_start)
       Occurrence { event, run: @jobs.size - 1, offset: 0 }
     }
     :end(job) => {

@@ -1,6 +1,7 @@
 // Searches over starts, ends and outside events for a sequence that reaches the goal in time.
 
 import random { Rng }
+import ../problems { Tick }
 import ./estimates
 import ./frontiers { Frontier, Move, Rank }
 import ./gating { Gates }
@@ -37,6 +38,7 @@ type Search {
   task: read Task,
   gates: read Gates,
   is_open_ended: Bool,
+  last_release: Tick,
   // For each event, some ticks that are added to its time when its moves are ranked.
   handicaps: List<Int>,
   // Whether routes with fewer loops are tried first, however far they seem from the goal.
@@ -119,7 +121,15 @@ fn Search.new(
   shuns_loops: Bool = false,
 ) -> Search {
   root = State { situation: Situation.new(task), timing: Frozen.of(Timing.new()), arrival: none }
-  Search { task, gates, is_open_ended: task.is_open_ended(), handicaps, shuns_loops, root }
+  Search {
+    task,
+    gates,
+    is_open_ended: task.is_open_ended(),
+    last_release: task.last_release(),
+    handicaps,
+    shuns_loops,
+    root,
+  }
 }
 
 // Returns none if the turn ends first. It's long enough to play each event and make as many
@@ -213,7 +223,7 @@ fn Search.has_seen_better(self, state: State) -> Bool {
   is_in_no_hurry = @is_open_ended and pending is none
   rivals.any(timing => {
     (is_in_no_hurry and timing.can_catch_up_with(state.timing))
-      or timing.is_as_loose_as(state.timing, pending)
+      or timing.is_as_loose_as(state.timing, pending, @last_release)
   })
 }
 

@@ -38,7 +38,7 @@ pub fn Timing.after(self, task: Task, gates: Gates, id: EventId, next_outside: E
   var next = copy self
   {
     match task.events[id].kind {
-      :start(job) => next.start(gates, job, gates.latest(task, id, next_outside))
+      :start(job) => next.start(task, gates, job, gates.latest(task, id, next_outside))
       :end(job) => next.end(task, gates, job, gates.latest(task, id, next_outside))
       :outside(tick) => next.origin.record(gates.delays[id], tick, task.last_tick)
     }
@@ -75,8 +75,8 @@ pub fn Timing.look_ahead(edit self, task: Task, gates: Gates, situation: Situati
 pub fn Timing.finish(self) -> Int { @origin.opening([gating.finish_gate]) else 0 }
 
 // Whether this can stand in for `other`, which has to be in the same situation. `pending` is the
-// tick of the next outside event.
-pub fn Timing.is_as_loose_as(self, other: Timing, pending: Tick?) -> Bool {
+// tick of the next outside event, and `last_release` is the last of the jobs' earliest starts.
+pub fn Timing.is_as_loose_as(self, other: Timing, pending: Tick?, last_release: Tick) -> Bool {
   if not @origin.opens_as_soon_as(other.origin) { return false }
 
   @starts.all((job, start) => {
@@ -86,6 +86,9 @@ pub fn Timing.is_as_loose_as(self, other: Timing, pending: Tick?) -> Bool {
 
     // In a sorted sequence, a job that's running started no later than the next outside event.
     if pending is some(tick) { return start.latest >= tick }
+
+    // The rest of a plan can't slide to before an earliest start.
+    if start.latest < last_release { return false }
     @origin.leaves_as_much_room(start.latest, other.origin, theirs.latest)
   })
 }
@@ -119,11 +122,12 @@ pub fn Timing.sort_key(self) -> (List<List<Gate>>, List<Int>) {
   (gates, ticks)
 }
 
-fn Timing.start(edit self, gates: Gates, job: JobId, latest: Int) {
+fn Timing.start(edit self, task: Task, gates: Gates, job: JobId, latest: Int) {
   id = numbering.start_of(job)
   var start = Anchor { latest }
   start.record(gates.delays[id], 0, latest)
   @wait_for(gates.waits[id], start, 0)
+  @origin.precede(start, task.jobs[job].earliest_start)
   @starts[job] = start
 }
 

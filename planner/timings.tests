@@ -55,8 +55,8 @@ test "the order of unrelated events doesn't matter, but extra work does" {
   [one, other, longer] = ["+a -a +b -b", "+b +a -b -a", "+a -a +b -b +a -a"].filter_map(
     sequence => timing_of(problem, sequence)
   ) else panic("all three are possible")
-  expect one.is_as_loose_as(other, none) and other.is_as_loose_as(one, none)
-  expect one.is_as_loose_as(longer, none) and not longer.is_as_loose_as(one, none)
+  expect one.is_as_loose_as(other, none, 0) and other.is_as_loose_as(one, none, 0)
+  expect one.is_as_loose_as(longer, none, 0) and not longer.is_as_loose_as(one, none, 0)
 }
 
 // One job is running, whose start can move as far as `latest`, and all can be over at `finish`.
@@ -70,15 +70,20 @@ fn one_running(latest: Int, finish: Int) -> Timing {
 test "a start that can move one tick less is worse, until it reaches the next outside event" {
   tight = one_running(4, 10)
   loose = one_running(5, 10)
-  expect loose.is_as_loose_as(tight, none) and loose.is_as_loose_as(tight, 5)
-  expect not tight.is_as_loose_as(loose, none) and not tight.is_as_loose_as(loose, 5)
-  expect tight.is_as_loose_as(loose, 4)
+  expect loose.is_as_loose_as(tight, none, 0) and loose.is_as_loose_as(tight, 5, 0)
+  expect not tight.is_as_loose_as(loose, none, 0) and not tight.is_as_loose_as(loose, 5, 0)
+  expect tight.is_as_loose_as(loose, 4, 0)
 }
 
 test "after the last outside event, a timing stands in for the same one slid later" {
-  expect one_running(4, 10).is_as_loose_as(one_running(7, 13), none)
-  expect not one_running(4, 10).is_as_loose_as(one_running(8, 13), none)
-  expect not one_running(4, 10).is_as_loose_as(one_running(7, 13), 20)
+  expect one_running(4, 10).is_as_loose_as(one_running(7, 13), none, 0)
+  expect not one_running(4, 10).is_as_loose_as(one_running(8, 13), none, 0)
+  expect not one_running(4, 10).is_as_loose_as(one_running(7, 13), 20, 0)
+}
+
+test "it doesn't if its start can't move as far as the last earliest start" {
+  expect one_running(4, 10).is_as_loose_as(one_running(7, 13), none, 4)
+  expect not one_running(4, 10).is_as_loose_as(one_running(7, 13), none, 5)
 }
 
 test "bundles of rivals give the same answers as comparing with each" (seed: u64) {
@@ -93,8 +98,9 @@ test "bundles of rivals give the same answers as comparing with each" (seed: u64
     }
 
     pending: Tick? = if rng.chance(0.5) { rng.below(200) } else { none }
-    expect bundled.any(rival => rival.is_as_loose_as(timing, pending))
-      == listed.any(rival => rival.is_as_loose_as(timing, pending))
+    last_release = rng.below(100)
+    expect bundled.any(rival => rival.is_as_loose_as(timing, pending, last_release))
+      == listed.any(rival => rival.is_as_loose_as(timing, pending, last_release))
     expect bundled.any(rival => rival.can_catch_up_with(timing))
       == listed.any(rival => rival.can_catch_up_with(timing))
 

@@ -56,3 +56,21 @@ pub fn workshop(jobs: Size, machines: Size, deadline: Tick) -> Problem {
 
   problem
 }
+
+// A part can be made in one slow step, or in two quick ones.
+pub fn two_ways(slow: Length, quick: Length = 1) -> Problem {
+  part = Endpoint { adds: ["part"] }
+  Problem {
+    actions: [
+      Action { name: "slow", duration: slow, at_end: part },
+      Action { name: "prepare", duration: quick, at_end: Endpoint { adds: ["blank"] } },
+      Action {
+        name: "rush",
+        duration: quick,
+        at_start: Endpoint { needs: ["blank"] },
+        at_end: part,
+      },
+    ],
+    goal: ["part"],
+  }
+}

@@ -1,27 +1,9 @@
 // Examples of the shortest plan and its bound. test/shortest_calls.stet has the largest.
 
-import overlap { Action, Endpoint, Length, OutsideEvent, Problem, Tick }
+import overlap { Action, Endpoint, OutsideEvent, Problem, Tick }
 import ../bench/workloads { classic_shop, foundry }
 import ./rewording { stretched }
-import ./samples { job, workshop }
-
-// A part can be made in one slow step, or in two quick ones.
-fn two_ways(slow: Length, quick: Length = 1) -> Problem {
-  part = Endpoint { adds: ["part"] }
-  Problem {
-    actions: [
-      Action { name: "slow", duration: slow, at_end: part },
-      Action { name: "prepare", duration: quick, at_end: Endpoint { adds: ["blank"] } },
-      Action {
-        name: "rush",
-        duration: quick,
-        at_start: Endpoint { needs: ["blank"] },
-        at_end: part,
-      },
-    ],
-    goal: ["part"],
-  }
-}
+import ./samples { job, two_ways, workshop }
 
 fn open_workshop(jobs: Size, machines: Size) -> Problem {
   Problem { ..workshop(jobs, machines, 0), deadline: none }
