@@ -3,7 +3,7 @@
 part of replaying
 
 // Whether each run can be put off by its delay, with interfering events still in the same order,
-// no action overlapping itself, and everything over by the horizon.
+// no action overlapping itself or ending after it's due, and everything over by the horizon.
 pub spec fn can_put_off(problem: Problem, runs: [Run], delays: [Int], horizon: Int) -> Bool {
   opaque
 
@@ -19,7 +19,8 @@ spec fn Timeline.allows(self, delays: [Int], horizon: Int) -> Bool {
 
 spec fn Timeline.ends_by(self, delays: [Int], horizon: Int) -> Bool {
   every i, span in @spans {
-    span.start + delay_of(i, delays) + span.action.duration <= horizon
+    end = span.start + delay_of(i, delays) + span.action.duration
+    end <= horizon and if span.action.due is some(due) { end <= due }
   }
 }
 

@@ -13,7 +13,7 @@ pub spec fn Leeway.admits(self, delays: [Int]) -> Bool {
   network.is_no_later(delays, @ceilings) and network.respects(delays, @links)
 }
 
-// Every run has to end by the horizon.
+// Every run has to end by the horizon, and by its due tick.
 pub fn leeway_of(problem: Problem, runs: [Run], horizon: Tick) -> Leeway fails Flaw {
   claim if succeeds { result.is_for(runs.size) }
   claim if succeeds {
@@ -36,7 +36,8 @@ fn Timeline.leeway(self, horizon: Tick) -> Leeway {
     }
   }
 
-  var leeway = Leeway { ceilings: @spans.map(span => horizon - span.end()), links: [] }
+  ceilings = @spans.map(span => min(horizon, span.action.latest_end()) - span.end())
+  var leeway = Leeway { ceilings, links: [] }
   for run in 0..@spans.size {
     invariant every delays: Times {
       if are_delays(delays.all, @spans.size) {

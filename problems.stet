@@ -20,6 +20,8 @@ pub data Action {
   at_end: Endpoint = Endpoint {},
   // Every run starts at or after this tick.
   earliest_start: Tick = 0,
+  // Every run ends at or before this tick. It doesn't force the action to run.
+  due: Tick? = none,
 }
 
 // Something that happens at a known tick, whatever the plan does.
@@ -62,6 +64,13 @@ internal fn Action.start_needs(self) -> List<Fact> {
 }
 
 internal fn Action.end_needs(self) -> List<Fact> { @at_end.needs + @throughout }
+
+internal spec fn Action.window_covers(self, start: Int, end: Int) -> Bool {
+  @earliest_start <= start and if @due is some(due) { end <= due }
+}
+
+// The last tick at which a run may end, leaving the deadline aside.
+internal fn Action.latest_end(self) -> Tick { @due else max_tick }
 
 // The last tick that a plan may use.
 internal fn Problem.last_tick(self) -> Tick {

@@ -21,6 +21,7 @@ pub type Flaw =
   | interrupted(Tick, Run, Fact)
   | goal_not_reached
   | starts_too_early(Run)
+  | ends_after_due(Run)
 
 Cause is Shown {
   fn text(self) -> Text {
@@ -45,6 +46,8 @@ Flaw is Shown {
       :goal_not_reached => "the goal isn't reached in time"
       :starts_too_early(run) =>
         "\"{run.action}\" starts at tick {run.start}, before its earliest start"
+      :ends_after_due(run) =>
+        "\"{run.action}\" starts at tick {run.start}, so it ends after it's due"
     }
   }
 }
@@ -168,6 +171,7 @@ fn Timeline.check_windows(self) fails Flaw {
 
   for span in @spans {
     if span.start < span.action.earliest_start { fail :starts_too_early(span.run()) }
+    if span.action.due is some(due) and span.end() > due { fail :ends_after_due(span.run()) }
   }
 }
 

@@ -73,7 +73,9 @@ spec fn Timeline.is_lawful(self) -> Bool {
 }
 
 spec fn Timeline.keeps_windows(self) -> Bool {
-  every span in @spans { span.action.earliest_start <= span.start }
+  every span in @spans {
+    span.action.window_covers(span.start, span.start + span.action.duration)
+  }
 }
 
 // A fact holds if it held at first or has been added, and nothing has removed it since.

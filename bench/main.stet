@@ -1,7 +1,7 @@
 // Times the planner on large problems.
 
 import overlap { Problem }
-import ./workloads { cellar, deliveries, due_dates, job_shop, shifts }
+import ./workloads { bookings, cellar, deliveries, due_dates, job_shop, shifts }
 
 fn time(title: Str, problem: Problem) {
   began = Clock.monotonic()
@@ -24,6 +24,7 @@ fn main() {
   time("job shop, in a hurry", Problem { ..job_shop(10, 10), deadline: 1000 })
   time("shifts", shifts(100))
   time("due dates", due_dates(300))
+  time("bookings", bookings(1000))
   time("deliveries", deliveries(3, 10, 20))
   time("deliveries", deliveries(4, 12, 40))
 }

@@ -68,6 +68,18 @@ pub fn due_dates(orders: Size) -> Problem {
   Problem { initial: initial + ["bench"], actions, outside_events, goal: all_done(actions) }
 }
 
+// Each job has a slot on one machine, which it just fits. They're listed from the last to the
+// first.
+pub fn bookings(jobs: Size) -> Problem {
+  actions = List.filled_by(jobs, i => Action {
+    ..job("job {i}", 10, "machine free"),
+    earliest_start: 11 * i,
+    due: 11 * i + 10,
+  })
+
+  Problem { initial: ["machine free"], actions: actions.reversed(), goal: all_done(actions) }
+}
+
 // Vans drive around a ring of towns, and have to stand still to load or unload a parcel.
 pub fn deliveries(vans: Size, towns: Size, parcels: Size) -> Problem {
   var rng = random.new(1), problem = Problem { goal: [] }

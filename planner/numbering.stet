@@ -15,7 +15,13 @@ pub type Kind = start(JobId) | end(JobId) | outside(Tick)
 pub data Event { kind: Kind, needs: List<FactId>, adds: List<FactId>, removes: List<FactId> }
 
 // An action that could help to reach the goal.
-pub data Job { name: Text, duration: Length, throughout: List<FactId>, earliest_start: Tick }
+pub data Job {
+  name: Text,
+  duration: Length,
+  throughout: List<FactId>,
+  earliest_start: Tick,
+  latest_end: Tick,
+}
 
 pub data Task {
   fact_count: Size,
@@ -37,6 +43,7 @@ pub fn Task.new(problem: Problem) -> Task {
       duration: action.duration,
       throughout: number(edit ids, action.throughout),
       earliest_start: action.earliest_start,
+      latest_end: action.latest_end(),
     })
 
     events.push(Event {
@@ -85,10 +92,11 @@ pub fn Task.partner_of(self, id: EventId) -> EventId? {
   }
 }
 
-// Whether no sequence that fits in memory could get as far as `far_future`. With these sizes it
-// would take over 2^32 jobs, one after another.
+// Whether nothing is due, and no sequence that fits in memory could get as far as `far_future`.
+// With these sizes it would take over 2^32 jobs, one after another.
 pub fn Task.is_open_ended(self) -> Bool {
   @last_tick == problems.max_tick
+    and @jobs.all(job => job.latest_end == problems.max_tick)
     and @jobs.all(job => job.duration < 1 << 25 and job.earliest_start <= far_future / 2)
     and not @events.any(event => event.kind is :outside(tick) and tick > far_future / 2)
 }
@@ -127,10 +135,12 @@ fn number(edit ids: Map<Fact, FactId>, facts: [Fact]) -> List<FactId> {
   found
 }
 
-// Nothing needs a fact to be absent, so an action only helps if it adds one that's wanted.
+// Nothing needs a fact to be absent, so an action only helps if it adds one that's wanted, and its
+// window leaves it time to run.
 pub fn useful_actions(problem: Problem) -> List<Action> {
   var providers = Map<Fact, List<Size>>()
   for index, action in problem.actions {
+    if action.earliest_start + action.duration > action.latest_end() { continue }
     for fact in action.at_start.adds + action.at_end.adds {
       providers.get_or_insert(fact, []).push(index)
     }
@@ -160,7 +170,8 @@ pub fn merge_by_tick(events: [OutsideEvent]) -> List<OutsideEvent> {
   merged.values().sorted_by(event => event.at)
 }
 
-// An event expires at the deadline, or when a fact that it needs is removed for good.
+// An event expires at the deadline, when its job is due, or when a fact that it needs is removed
+// for good.
 fn find_expiries(jobs: [Job], events: [Event], fact_count: Size, last_tick: Tick) -> List<Int> {
   var usable_until = List.filled(fact_count, Int(last_tick))
   for event in events {
@@ -178,6 +189,7 @@ fn find_expiries(jobs: [Job], events: [Event], fact_count: Size, last_tick: Tick
   var expiries =
     events.map(event => event.needs.map(fact => usable_until[fact]).min() else last_tick)
   for id, job in jobs {
+    expiries[end_of(id)] = min(expiries[end_of(id)], job.latest_end)
     expiries[start_of(id)] = min(expiries[start_of(id)], expiries[end_of(id)] - job.duration)
   }
 

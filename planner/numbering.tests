@@ -34,6 +34,7 @@ test "a task isn't open-ended if it could run out of time" {
       Problem { ..problem, deadline: 1000 },
       Problem { ..problem, actions: [job("mow", far_future / 1000)] },
       Problem { ..problem, actions: [Action { ..job("mow", 3), earliest_start: far_future }] },
+      Problem { ..problem, actions: [Action { ..job("mow", 3), due: 1000 }] },
       Problem { ..problem, outside_events: window("day", 0, far_future) },
     )
   ).is_open_ended()

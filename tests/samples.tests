@@ -7,6 +7,16 @@ pub fn job(name: Str, duration: Length, take throughout: List<Fact> = []) -> Act
   Action { name, duration, throughout, at_end: Endpoint { adds: ["{name} done"] } }
 }
 
+// A job that has the one machine to itself.
+pub fn machine_job(name: Str, duration: Length) -> Action {
+  Action {
+    name,
+    duration,
+    at_start: Endpoint { needs: ["machine free"], removes: ["machine free"] },
+    at_end: Endpoint { adds: ["machine free", "{name} done"] },
+  }
+}
+
 // An action that makes a fact hold for as long as it runs.
 pub fn holder(name: Str, duration: Length, fact: Str) -> Action {
   Action {

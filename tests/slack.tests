@@ -44,6 +44,23 @@ test "slack ends before an outside event undoes the goal" {
   expect slacks(problem) == "bake 6/6"
 }
 
+test "slack ends at a due tick, for the steps that lead up to it too" {
+  var problem = Problem { ..pouring(8), deadline: 20 }
+  problem.actions[1].due = 10
+  expect slacks(problem) == "hold 0/4, pour 1/4"
+
+  problem.actions[1].due = 6
+  problem.deadline = each(none, 20)
+  expect slacks(problem) == "hold 0/0, pour 0/0"
+}
+
+test "a due tick after the finish or the deadline adds no slack" {
+  var problem = pouring(8)
+  for edit action in problem.actions { action.due = 100 }
+  expect slacks(problem) == "hold 0/0, pour 1/1"
+  expect slacks(Problem { ..problem, deadline: 20 }) == "hold 0/12, pour 1/13"
+}
+
 test "slack may be nearly all of time" {
   last = overlap.max_tick
   expect slacks(Problem { ..pouring(8), deadline: last }) == "hold 0/{last - 8}, pour 1/{last - 7}"

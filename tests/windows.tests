@@ -1,7 +1,8 @@
 // Examples of actions that have an earliest start or a due tick.
 
 import overlap { Action, Endpoint, Plan, Problem, Run, Tick, max_tick }
-import ./samples { holder, two_ways }
+import ../bench/workloads { bookings }
+import ./samples { holder, job, machine_job, two_ways }
 
 fn summary(plan: Plan) -> Text {
   steps = plan.steps.map(step => "{step.action} {step.start}-{step.end}")
@@ -25,10 +26,10 @@ fn planned(problem: Problem) -> Text {
   summary(plan)
 }
 
-fn cutting(earliest_start: Tick) -> Problem {
+fn cutting(earliest_start: Tick, due: Tick? = none) -> Problem {
   at_end = Endpoint { adds: ["piece"] }
   Problem {
-    actions: [Action { name: "cut", duration: 5, at_end, earliest_start }],
+    actions: [Action { name: "cut", duration: 5, at_end, earliest_start, due }],
     goal: ["piece"],
   }
 }
@@ -73,13 +74,63 @@ test "the shortest plan waits for the quick way only if that's worth it" {
   expect shortest(problem) == "slow 0-100, done at 100"
 }
 
-test "replay rejects a run that starts too early" {
-  expect overlap.replay(cutting(10), cuts_at([10])) == 15
-  expect overlap.replay(cutting(10), cuts_at([15, 9])) fails :starts_too_early(Run {
-    action: "cut",
-    start: 9,
-  })
+test "a job may just fit its window" {
+  expect planned(cutting(10, due: 15)) == "cut 10-15, done at 15"
+  expect planned(cutting(10, due: each(14, 3, 0))) == "no plan"
+}
 
+test "the job that's due first gets the machine first" {
+  var problem = Problem {
+    initial: ["machine free"],
+    actions: [machine_job("long", 10), Action { ..machine_job("short", 3), due: 3 }],
+    goal: ["long done", "short done"],
+  }
+
+  problem.actions[0].due = each(none, 14)
+  expect planned(problem) == "short 0-3, long 4-14, done at 14"
+
+  problem.actions[0].due = 13
+  expect planned(problem) == "no plan"
+}
+
+test "another action does the job of one that can't be in time" {
+  var problem = two_ways(100)
+  problem.actions[2].due = 2
+  problem.actions[2].earliest_start = each(0, 2, 50)
+  expect planned(problem) == "slow 0-100, done at 100"
+}
+
+test "thirty jobs each get the one slot that they fit" {
+  steps = List.filled_by(30, i => "job {i} {11 * i}-{11 * i + 10}")
+  expect planned(bookings(30)) == "{steps.join(", ")}, done at 329"
+}
+
+test "a window doesn't force its action to run, or hold up the finish" {
+  var problem = cutting(10)
+  spare = each(job("sweep", 5), Action { ..problem.actions[0], name: "buy" })
+  problem.actions.insert(0, Action { ..spare, earliest_start: 1000, due: each(none, 1005) })
+  expect planned(problem) == "cut 10-15, done at 15"
+}
+
+test "replay accepts any runs within the window" {
+  problem = cutting(10, due: each(none, 20))
+  expect overlap.replay(problem, cuts_at([10])) == 15
+  expect overlap.replay(problem, cuts_at([15])) == 20
+  expect overlap.replay(problem, cuts_at([10, 15])) == 20
+}
+
+test "replay rejects a run that starts too early" {
+  problem = cutting(10, due: each(none, 20))
+  runs = each(cuts_at([9]), cuts_at([15, 9]))
+  expect overlap.replay(problem, runs) fails :starts_too_early(Run { action: "cut", start: 9 })
   expect "{overlap.Flaw.starts_too_early(Run { action: "cut", start: 9 })}"
     == `"cut" starts at tick 9, before its earliest start`
+}
+
+test "replay rejects a run that ends after it's due" {
+  problem = cutting(10, due: 20)
+  runs = cuts_at([10, 16])
+  expect overlap.replay(problem, runs) fails :ends_after_due(Run { action: "cut", start: 16 })
+  expect "{overlap.Flaw.ends_after_due(Run { action: "cut", start: 16 })}"
+    == `"cut" starts at tick 16, so it ends after it's due`
 }
