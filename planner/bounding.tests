@@ -4,6 +4,7 @@ import ../tests/model { random_world }
 import ../tests/planting { nearly_a_machine, planted_world }
 import ../tests/rewording { jumbled }
 import ../tests/samples { job, workshop }
+import ../tests/windowing { worlds_with_windows }
 
 test "no plan that the model finds is done before the bound" (seed: u64) {
   set_time_limit(120s)
@@ -11,6 +12,7 @@ test "no plan that the model finds is done before the bound" (seed: u64) {
   worlds = List.filled_by(30, _ => random_world(edit rng))
     + List.filled_by(5, _ => nearly_a_machine(edit rng))
     + List.filled_by(3, i => planted_world(edit rng, 2 + i).world)
+    + worlds_with_windows(edit rng)
 
   for world in worlds {
     soonest = world.soonest_finish() else continue

@@ -2,6 +2,7 @@ import random { Rng }
 import ../tests/model { Activity, Change, World }
 import ../tests/rewording { jumbled }
 import ../tests/sites { site }
+import ../tests/windowing { with_windows }
 
 // `find_runs` wouldn't split problems that are small enough for the model, since they're easy.
 fn runs_in_pieces(problem: Problem) -> List<Run>? {
@@ -27,15 +28,20 @@ test "the pieces' plans fit together and start early, for any deadline that can 
     nothing = World { initial: 0, activities: [], outside: [], goal: 0, deadline: 15 }
     steps = rng.between(1, 3)
     world = site(nothing, steps, 5 - steps, edit rng)
-    soonest = world.soonest_finish() else {
-      expect runs_in_pieces(world.problem()) is none
-      continue
-    }
-
-    expect runs_in_pieces(World { ..world, deadline: soonest - 1 }.problem()) is none
-    expect_early_plan(World { ..world, deadline: soonest }, edit rng)
-    expect_early_plan(world, edit rng)
+    expect_pieces_to_fit(world, edit rng)
+    expect_pieces_to_fit(with_windows(world, edit rng), edit rng)
   }
+}
+
+fn expect_pieces_to_fit(world: World, edit rng: Rng) {
+  soonest = world.soonest_finish() else {
+    expect runs_in_pieces(world.problem()) is none
+    return
+  }
+
+  expect runs_in_pieces(World { ..world, deadline: soonest - 1 }.problem()) is none
+  expect_early_plan(World { ..world, deadline: soonest }, edit rng)
+  expect_early_plan(world, edit rng)
 }
 
 fn expect_early_plan(world: World, edit rng: Rng) {

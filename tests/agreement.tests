@@ -5,6 +5,7 @@ import random { Rng }
 import ./model { World, random_world }
 import ./planting { nearly_a_machine, planted_world }
 import ./rewording { jumbled, stretched }
+import ./windowing { with_snug_windows, with_windows, worlds_with_windows }
 
 // Only about one in twenty needs a plan of several steps.
 const worlds_per_seed = 60
@@ -49,6 +50,14 @@ test "they agree on how soon a machine's jobs can be done, and on near misses" (
   }
 }
 
+test "they agree when actions have earliest starts and due ticks" (seed: u64) {
+  set_time_limit(120s)
+  var rng = random.new(seed)
+  for world in worlds_with_windows(edit rng) {
+    expect_agreement(world, jumbled(world.problem(), edit rng))
+  }
+}
+
 // Worlds like these are rare. Each loses its plans if `has_seen_better` is a little too eager.
 test "a state isn't skipped for one that only seems as good" {
   for (seed, size) in [(9792, 2), (60114, 2), (7132, 3), (59447, 4), (73334, 4)] {
@@ -73,10 +82,11 @@ test "a plan is still found when time is stretched almost to its end" (seed: u64
 // Some of these take exponential time, so the search may give up, though not on most of them.
 test "a plan for up to sixteen actions is never ruled out" {
   set_time_limit(120s)
+  has_windows = each(false, true)
   var rng = random.new(1), solved = 0
   for _ in 0..50 {
     planted = planted_world(edit rng, rng.between(7, 16))
-    var world = planted.world
+    var world = if has_windows { with_snug_windows(planted, edit rng) } else { planted.world }
     if rng.chance(0.5) { world.deadline = planted.finish }
 
     problem = jumbled(world.problem(), edit rng)
@@ -127,18 +137,23 @@ test "replay agrees with the model about random runs" (seed: u64) {
   var rng = random.new(seed)
   for _ in 0..worlds_per_seed {
     world = random_world(edit rng)
-    problem = world.problem()
-    reworded = jumbled(problem, edit rng)
-    for count in 0..5 {
-      runs = List.filled_by(count, _ => Run {
-        action: problem.actions[rng.below(problem.actions.size)].name,
-        start: rng.below(10),
-      })
+    compare_replays(world, edit rng)
+    compare_replays(with_windows(world, edit rng), edit rng)
+  }
+}
 
-      for wording in [problem, reworded] {
-        finish = some(Int(overlap.replay(wording, runs))) catch _ { none }
-        expect finish == world.finish_of(runs)
-      }
+fn compare_replays(world: World, edit rng: Rng) {
+  problem = world.problem()
+  reworded = jumbled(problem, edit rng)
+  for count in 0..5 {
+    runs = List.filled_by(count, _ => Run {
+      action: problem.actions[rng.below(problem.actions.size)].name,
+      start: rng.below(10),
+    })
+
+    for wording in [problem, reworded] {
+      finish = some(Int(overlap.replay(wording, runs))) catch _ { none }
+      expect finish == world.finish_of(runs)
     }
   }
 }

@@ -6,6 +6,7 @@ import ./model { Change, Facts, World, random_world }
 import ./planting { nearly_a_machine, planted_world }
 import ./rewording { jumbled, stretched }
 import ./sites { site }
+import ./windowing { worlds_with_windows }
 
 fn small_worlds(edit rng: Rng) -> List<World> {
   nothing = World { initial: 0, activities: [], outside: [], goal: 0, deadline: 15 }
@@ -17,7 +18,7 @@ fn small_worlds(edit rng: Rng) -> List<World> {
 test "with no limit, the model's shortest finish is found to within the tolerance" (seed: u64) {
   set_time_limit(120s)
   var rng = random.new(seed)
-  for world in small_worlds(edit rng) {
+  for world in small_worlds(edit rng) + worlds_with_windows(edit rng) {
     problem = jumbled(world.problem(), edit rng)
     soonest = world.soonest_finish() else {
       expect overlap.find_shortest_plan(problem, max_states: none) fails :impossible
@@ -35,7 +36,17 @@ test "with no limit, the model's shortest finish is found to within the toleranc
 test "any limit gives a true bound, and does as well as a smaller one, or find_plan" (seed: u64) {
   set_time_limit(120s)
   var rng = random.new(seed)
-  for world in small_worlds(edit rng) {
+  expect_better_with_more_states(small_worlds(edit rng), edit rng)
+}
+
+test "that holds with earliest starts and due ticks too" (seed: u64) {
+  set_time_limit(120s)
+  var rng = random.new(seed)
+  expect_better_with_more_states(worlds_with_windows(edit rng), edit rng)
+}
+
+fn expect_better_with_more_states(worlds: [World], edit rng: Rng) {
+  for world in worlds {
     problem = jumbled(world.problem(), edit rng)
     soonest = world.soonest_finish()
     tolerance = rng.below(3)
@@ -75,20 +86,27 @@ fn no_worse_than_find_plan(problem: Problem, limit: Size, tolerance: Tick) -> Be
 
 test "a small problem is settled when time is stretched almost to its end" (seed: u64) {
   set_time_limit(120s)
-  expect_settled_when_stretched(seed)
+  var rng = random.new(seed)
+  expect_settled_when_stretched(small_worlds(edit rng))
+}
+
+test "so is one with earliest starts and due ticks" (seed: u64) {
+  set_time_limit(120s)
+  var rng = random.new(seed)
+  expect_settled_when_stretched(worlds_with_windows(edit rng))
 }
 
 test "so is one where ruling out a shorter plan takes 30,000 states" {
   set_time_limit(120s)
-  expect_settled_when_stretched(1152958869480656565)
+  var rng = random.new(1152958869480656565)
+  expect_settled_when_stretched(small_worlds(edit rng))
 }
 
-fn expect_settled_when_stretched(seed: u64) {
-  var rng = random.new(seed)
-  for world in small_worlds(edit rng) {
+fn expect_settled_when_stretched(worlds: [World]) {
+  for world in worlds {
     soonest = world.soonest_finish() else continue
     ticks = world.activities.map(activity => activity.duration)
-      + [world.last_outside_tick(), world.deadline else (2 * soonest)]
+      + [world.last_named_tick(), world.deadline else (2 * soonest)]
     factor = overlap.max_tick / (ticks.max() else 1)
     best = overlap.find_shortest_plan(stretched(world.problem(), factor))
     expect best.is_shortest() and best.plan.finish <= soonest * factor

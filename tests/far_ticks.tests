@@ -3,7 +3,7 @@
 import overlap { Action, Endpoint, OutsideEvent, Problem, Tick }
 import random { Rng }
 import ../bench/workloads { vigil }
-import ./model { Activity, Change, Facts, World }
+import ./planting { world_of_relays }
 import ./samples { job, watch }
 
 test "an outside event on the next day doesn't hold up a plan of two short steps" {
@@ -61,27 +61,6 @@ test "they keep going until someone else lights the lamp" {
   expect overlap.find_plan(Problem { ..problem, deadline: 201 }).finish == 201
 }
 
-// Each start supplies what some end uses up, so jobs can often keep each other going. They share
-// the first two facts, and each has another that says it's done.
-fn world_of_relays(edit rng: Rng) -> World {
-  activities = List.filled_by(rng.between(2, 3), i => {
-    used = Facts(rng.between(1, 3))
-    Activity {
-      duration: rng.between(2, 7),
-      first: Change { adds: Facts(rng.between(1, 3)) },
-      during: 0,
-      last: Change { needs: used, adds: 4 << i, removes: used },
-    }
-  })
-
-  outside = List.filled_by(
-    rng.between(1, 2),
-    i => (8 * i + rng.below(8), Change { removes: Facts(rng.between(1, 3)) }),
-  )
-
-  World { initial: 0, activities, outside, goal: (4 << activities.size) - 4, deadline: none }
-}
-
 // Returns some problems that all have a plan, if this one has a plan that's over before the tick.
 fn with_something_at(problem: Problem, at: Tick) -> List<Problem> {
   events: List<OutsideEvent> = [
@@ -96,6 +75,16 @@ fn with_something_at(problem: Problem, at: Tick) -> List<Problem> {
     goal: problem.goal + ["wait done"],
   }
 
+  var late_job = long_job
+  late_job.actions[problem.actions.size] = Action { ..job("wait", 1), earliest_start: at - 1 }
+  relief = Action { ..problem.actions[0], name: "relief", earliest_start: at }
+  all_due = problem.actions.map(action => Action { ..action, due: at })
+
   events.map(event => Problem { ..problem, outside_events: problem.outside_events + [event] })
     + [long_job, Problem { ..problem, deadline: at }]
+    + [
+      late_job,
+      Problem { ..problem, actions: problem.actions + [relief] },
+      Problem { ..problem, actions: all_due },
+    ]
 }

@@ -7,7 +7,15 @@ import random { Rng }
 pub type Facts = u32
 
 pub data Change { needs: Facts = 0, adds: Facts = 0, removes: Facts = 0 }
-pub data Activity { duration: Int, first: Change, during: Facts, last: Change }
+
+pub data Activity {
+  duration: Int,
+  first: Change,
+  during: Facts,
+  last: Change,
+  earliest_start: Tick = 0,
+  due: Tick? = none,
+}
 
 pub data World {
   initial: Facts,
@@ -32,12 +40,13 @@ fn World.play(self, before: Snapshot, tick: Int, starting: Int) -> Snapshot? {
 
   for i, activity in @activities {
     if before.left[i] == 1 {
+      if activity.due is some(due) and tick > due { return none }
       changes.push(Change { ..activity.last, needs: activity.last.needs | activity.during })
     }
 
     if before.left[i] > 0 { after.left[i] -= 1 }
     if ((starting >> i) & 1) == 1 {
-      if after.left[i] > 0 { return none }
+      if after.left[i] > 0 or tick < activity.earliest_start { return none }
       after.left[i] = u8(activity.duration)
       needs = activity.first.needs | (activity.during & ~activity.first.adds)
       changes.push(Change { ..activity.first, needs })
@@ -66,12 +75,18 @@ fn World.is_done(self, snapshot: Snapshot) -> Bool {
 
 pub fn World.last_outside_tick(self) -> Int { @outside.map(((at, _)) => at).max() else 0 }
 
+// The last tick of any outside event, earliest start or due tick.
+pub fn World.last_named_tick(self) -> Int {
+  ticks = @activities.map(activity => max(activity.earliest_start, activity.due else 0))
+  max(@last_outside_tick(), ticks.max() else 0)
+}
+
 // Returns the first tick at which any plan is done.
 pub fn World.soonest_finish(self) -> Int? {
   var snapshots: List<Snapshot> = [Snapshot { facts: @initial }], seen = Set<Snapshot>(), tick = 0
   while not snapshots.is_empty() and tick <= (@deadline else tick) {
-    // Once the outside events are over, it's no use to be in the same position again later.
-    if tick <= @last_outside_tick() { seen.clear() }
+    // Once every tick is like the next, it's no use to be in the same position again later.
+    if tick <= @last_named_tick() { seen.clear() }
 
     for before in replace(edit snapshots, []) {
       for starting in 0..1 << @activities.size {
@@ -127,6 +142,8 @@ pub fn World.problem(self) -> Problem {
       at_start: activity.first.endpoint(),
       throughout: names(activity.during),
       at_end: activity.last.endpoint(),
+      earliest_start: activity.earliest_start,
+      due: activity.due,
     })
   }
 

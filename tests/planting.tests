@@ -5,8 +5,8 @@ import overlap { Run }
 import random { Rng }
 import ./model { Activity, Change, Facts, World }
 
-// The world has no deadline, and has a plan that's done at `finish`.
-pub data Planted { world: World, finish: Int }
+// The world has no deadline, and the runs are a plan for it that's done at `finish`.
+pub data Planted { world: World, runs: List<Run>, finish: Int }
 
 // Each of the `size` activities has a fact that says it's done, and they share as many more.
 pub fn planted_world(edit rng: Rng, size: Size) -> Planted {
@@ -30,7 +30,7 @@ pub fn planted_world(edit rng: Rng, size: Size) -> Planted {
 
   (finish, facts) = world.outcome_of(runs) else panic("only the rules that the plan obeys are kept")
   world.goal |= facts & Facts.wrap(rng.next())
-  Planted { world, finish }
+  Planted { world, runs, finish }
 }
 
 // Each activity starts within the span, and some run again.
@@ -125,4 +125,25 @@ fn is_consistent(world: World) -> Bool {
         ((other_at, other)) => at != other_at or (change.adds & other.removes) == 0
       )
     )
+}
+
+// Each start supplies what some end uses up, so jobs can often keep each other going. They share
+// the first two facts, and each has another that says it's done.
+pub fn world_of_relays(edit rng: Rng) -> World {
+  activities = List.filled_by(rng.between(2, 3), i => {
+    used = Facts(rng.between(1, 3))
+    Activity {
+      duration: rng.between(2, 7),
+      first: Change { adds: Facts(rng.between(1, 3)) },
+      during: 0,
+      last: Change { needs: used, adds: 4 << i, removes: used },
+    }
+  })
+
+  outside = List.filled_by(
+    rng.between(1, 2),
+    i => (8 * i + rng.below(8), Change { removes: Facts(rng.between(1, 3)) }),
+  )
+
+  World { initial: 0, activities, outside, goal: (4 << activities.size) - 4, deadline: none }
 }

@@ -44,7 +44,12 @@ fn jumble(edit facts: List<Fact>, edit rng: Rng) {
 // Multiplies every time by a factor. Events keep their order, so a plan stretches to one that
 // works.
 pub fn stretched(take problem: Problem, factor: Int) -> Problem {
-  for edit action in problem.actions { action.duration *= factor }
+  for edit action in problem.actions {
+    action.duration *= factor
+    action.earliest_start *= factor
+    if action.due is some(due) { action.due = due * factor }
+  }
+
   for edit event in problem.outside_events { event.at *= factor }
   if problem.deadline is some(deadline) { problem.deadline = deadline * factor }
   problem

@@ -4,6 +4,7 @@ import ./model { World, activity_of, random_world }
 import ./planting { planted_world }
 import ./rewording { jumbled }
 import ./samples { job, pouring, window }
+import ./windowing { worlds_with_windows }
 
 // Each step's name, free slack and total slack.
 fn slacks(problem: Problem) -> Text {
@@ -71,6 +72,7 @@ test "the model accepts a plan that runs late within its slack, and no later" (s
   var rng = random.new(seed)
   worlds = List.filled_by(60, _ => random_world(edit rng))
     + List.filled_by(3, i => planted_world(edit rng, 3 + i).world)
+    + worlds_with_windows(edit rng)
 
   for world in worlds {
     plan = overlap.find_plan(
