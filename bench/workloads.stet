@@ -1,6 +1,6 @@
 // Families of problems that can be made any size.
 
-import overlap { Action, Endpoint, Fact, Length, OutsideEvent, Problem }
+import overlap { Action, Endpoint, Fact, Length, OutsideEvent, Problem, Tick }
 import random
 
 // An action that has a resource to itself, and ends by adding "NAME done".
@@ -128,6 +128,22 @@ pub fn vigil(take last_event: OutsideEvent) -> Problem {
 
   outside_events: List<OutsideEvent> = [OutsideEvent { at: 1, removes: ["early"] }, last_event]
   Problem { initial: ["early"], actions, outside_events, goal: ["first done"] }
+}
+
+// The same with no outside events. The first watch has a due tick, and the lamp is lit in the end
+// by an action that has an earliest start.
+pub fn vigil_with_relief(earliest_start: Tick) -> Problem {
+  var actions = vigil(OutsideEvent { at: 0 }).actions
+  actions[0].at_start.needs.clear()
+  actions[0].due = 5
+  actions.push(Action {
+    name: "relief",
+    duration: 1,
+    at_start: Endpoint { adds: ["lit"] },
+    earliest_start,
+  })
+
+  Problem { actions, goal: ["first done"] }
 }
 
 // Each job's operations, as (machine, duration). The shortest plan for them finishes at 549.

@@ -2,7 +2,7 @@
 
 import overlap { Action, Endpoint, Fact, OutsideEvent, Problem }
 import random { Rng }
-import ../bench/workloads { vigil }
+import ../bench/workloads { vigil, vigil_with_relief }
 
 data TooSlow { title: Text, took: Duration }
 
@@ -63,6 +63,7 @@ fn some_lamps(edit rng: Rng) -> List<Fact> {
 fn main() {
   for at in [86_400, 1_000_000_000] {
     check("a vigil until {at}", vigil(OutsideEvent { at, removes: ["lit"] }))
+    check("a vigil with relief from {at}", vigil_with_relief(at))
   }
 
   check("a plan of 2,000 steps", vigil(OutsideEvent { at: 18_000, adds: ["lit"] }))

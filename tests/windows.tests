@@ -1,7 +1,7 @@
 // Examples of actions that have an earliest start or a due tick.
 
 import overlap { Action, Endpoint, Plan, Problem, Run, Tick, max_tick }
-import ../bench/workloads { bookings }
+import ../bench/workloads { bookings, vigil_with_relief }
 import ./samples { holder, job, machine_job, two_ways }
 
 fn summary(plan: Plan) -> Text {
@@ -110,6 +110,28 @@ test "a window doesn't force its action to run, or hold up the finish" {
   spare = each(job("sweep", 5), Action { ..problem.actions[0], name: "buy" })
   problem.actions.insert(0, Action { ..spare, earliest_start: 1000, due: each(none, 1005) })
   expect planned(problem) == "cut 10-15, done at 15"
+}
+
+test "a slow route to the same facts doesn't hide one that's in time for a due tick" {
+  var problem = two_ways(100)
+  problem.actions[0].at_end.adds.push("blank")
+  problem.actions.push(Action { ..machine_job("ship", 1), throughout: ["part"], due: 103 })
+  problem.actions.push(Action { ..machine_job("bill", 1), throughout: ["part"], due: 103 })
+  problem.initial = ["machine free"]
+  problem.goal = ["ship done", "bill done"]
+  expect overlap.find_plan(problem).finish == 7
+}
+
+test "jobs keep each other going until their relief can start" {
+  problem = vigil_with_relief(100)
+  expect overlap.find_plan(problem) succeeds
+  expect overlap.find_plan(Problem { ..problem, deadline: 101 }).finish == 101
+  expect overlap.find_plan(Problem { ..problem, deadline: 100 }) fails :impossible
+}
+
+test "they aren't followed toward an earliest start that's too late to help" {
+  problem = Problem { ..vigil_with_relief(1 << 40), deadline: 1 << 40 }
+  expect overlap.find_plan(problem, max_states: 1000) fails :impossible
 }
 
 test "replay accepts any runs within the window" {
