@@ -2,6 +2,7 @@
 // by trying the jobs in every order.
 
 import bitset { BitSet }
+import ../problems { Tick }
 import ./numbering { EventId, FactId, JobId, Task, end_of, start_of }
 
 // A machine is a fact that's only added by the ends of jobs whose starts use it up. So those jobs
@@ -13,8 +14,24 @@ pub fn is_any_overbooked(task: Task) -> Bool {
     jobs = events.filter_map(id => job_giving_back(task, id, fact))
     if jobs.size < events.size { continue }
 
-    load = jobs.filter(job => essential.has(job)).sum(job => i128(task.jobs[job].duration) + 1)
-    if load - 1 > task.last_tick { return true }
+    booked = jobs.filter(job => essential.has(job)).sorted_by(job => task.jobs[job].latest_end)
+    for from in Set.of(booked.map(job => task.jobs[job].earliest_start)) {
+      if is_overbooked_from(task, booked, from) { return true }
+    }
+  }
+
+  false
+}
+
+// Whether the jobs that can't start before this tick would be late, even if they could all start at
+// it. They have to be listed by when they're due, since no other order would then do better.
+fn is_overbooked_from(task: Task, booked: [JobId], from: Tick) -> Bool {
+  var start: Int = from
+  for id in booked {
+    job = task.jobs[id]
+    if job.earliest_start < from { continue }
+    if start + job.duration > min(job.latest_end, task.last_tick) { return true }
+    start += job.duration + 1
   }
 
   false

@@ -65,3 +65,26 @@ test "that holds however many jobs there are, and however long" {
   for edit action in problem.actions { action.duration = overlap.max_tick }
   expect overlap.find_plan(problem, max_states: 0) fails :impossible
 }
+
+test "jobs that overfill their window are ruled out at once, whatever the others' windows are" {
+  var problem = Problem { ..workshop(30, 1, 0), deadline: none }
+  for edit action in problem.actions[..5] { action.earliest_start = 1000 }
+  for i, edit action in problem.actions[10..] {
+    action.earliest_start = 100 + i
+    action.due = 300 + i
+  }
+
+  expect overlap.find_plan(problem).finish == 1054
+
+  problem.actions[29].due = 318
+  expect overlap.find_plan(problem, max_states: 0) fails :impossible
+}
+
+test "the bound counts a machine's work from when its jobs can start" {
+  var problem = Problem { ..workshop(30, 1, 0), deadline: none }
+  for edit action in problem.actions[10..] { action.earliest_start = 200 }
+
+  best = overlap.find_shortest_plan(problem, max_states: 100)
+  expect best.is_shortest() and best.bound == 419
+  expect overlap.find_plan(Problem { ..problem, deadline: 418 }, max_states: 0) fails :impossible
+}
