@@ -24,12 +24,23 @@ pub fn leeway_of(problem: Problem, runs: [Run], horizon: Tick) -> Leeway fails F
     }
   }
 
+  claim if succeeds and problems.is_valid(problem) {
+    every i, run in runs {
+      every action in problem.actions {
+        if action.name == run.action {
+          run.start + result.ceilings[i] + action.duration <= action.latest_end()
+        }
+      }
+    }
+  }
+
   timeline_of(problem, runs).leeway(horizon)
 }
 
 fn Timeline.leeway(self, horizon: Tick) -> Leeway {
   proved require @events.size >= 2 * @spans.size
   claim result.is_for(@spans.size)
+  claim every i, span in @spans { span.end() + result.ceilings[i] <= span.action.latest_end() }
   claim every delays: Times {
     if are_delays(delays.all, @spans.size) {
       result.admits(delays.all) == @allows(delays.all, horizon)
@@ -57,7 +68,7 @@ fn Timeline.leeway(self, horizon: Tick) -> Leeway {
 // Keeps a run from overlapping the later runs of its action.
 fn Leeway.keep_run_ahead(edit self, timeline: Timeline, run: Size) {
   proved require run < timeline.spans.size and @is_for(timeline.spans.size)
-  claim @is_for(timeline.spans.size)
+  claim @is_for(timeline.spans.size) and network.is_no_later(@ceilings, old @ceilings)
   claim every delays: Times {
     if are_delays(delays.all, @ceilings.size) {
       @admits(delays.all)
@@ -77,7 +88,7 @@ fn Leeway.keep_run_ahead(edit self, timeline: Timeline, run: Size) {
 // Keeps a run's start or end before the later events that interfere with it.
 fn Leeway.keep_event_ahead(edit self, timeline: Timeline, run: Size, event: Event) {
   proved require run < timeline.spans.size and @is_for(timeline.spans.size)
-  claim @is_for(timeline.spans.size)
+  claim @is_for(timeline.spans.size) and network.is_no_later(@ceilings, old @ceilings)
   claim every delays: Times {
     if are_delays(delays.all, @ceilings.size) {
       @admits(delays.all)

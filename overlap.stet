@@ -38,6 +38,7 @@ pub fn find_plan(problem: Problem, max_states: Size? = 100_000) -> Plan
   claim (fails InvalidProblem) == not problems.is_valid(problem)
   claim if succeeds { replaying.solves(problem, result.runs(), result.finish) }
   claim if succeeds { result.is_well_listed(problem.actions) }
+  claim if succeeds { result.is_punctual(problem.actions) }
 
   // Running late within either kind of slack never breaks the plan. With no deadline, it doesn't
   // put off the finish.
@@ -82,6 +83,7 @@ pub fn find_shortest_plan(
   }
 
   claim if succeeds { result.plan.is_well_listed(problem.actions) }
+  claim if succeeds { result.plan.is_punctual(problem.actions) }
   claim if succeeds {
     horizon = problem.horizon(result.plan.finish)
     problem.may_slip(result.plan.finish, horizon) and every late: List<Run> {
@@ -111,6 +113,7 @@ pub fn find_shortest_plan(
 // at which they've all ended and the goal holds.
 pub fn replay(problem: Problem, runs: [Run]) -> Tick fails InvalidProblem | Flaw {
   claim same as replaying.replay
+  claim if succeeds { replaying.are_in_windows(runs, problem.actions) }
 
   replaying.replay(problem, runs)
 }

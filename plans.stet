@@ -74,6 +74,20 @@ spec fn Step.has_its_duration(self, actions: [Action]) -> Bool {
   any action in actions { action.name == @action and @end == @start + action.duration }
 }
 
+// No step starts before its earliest start, or ends after it's due, even with all of its slack.
+internal spec fn Plan.is_punctual(self, actions: [Action]) -> Bool {
+  every step in @steps {
+    every action in actions {
+      if action.name == step.action { step.is_punctual_for(action) }
+    }
+  }
+}
+
+spec fn Step.is_punctual_for(self, action: Action) -> Bool {
+  @start >= action.earliest_start
+    and if action.due is some(due) { @end + max(@free_slack, @total_slack) <= due }
+}
+
 // Whether these delays are within the total slack, and within the free slack if just one step
 // moves.
 spec fn Plan.covers(self, delays: [Int]) -> Bool {
@@ -122,6 +136,8 @@ pub fn plan_of(problem: Problem, runs: [Run]) -> Plan fails InvalidProblem | Fla
   claim if succeeds {
     result.withholds_no_slack(problem, runs, problem.horizon(result.finish))
   }
+
+  claim if succeeds { result.is_punctual(problem.actions) }
 
   finish = replaying.replay(problem, runs)
   horizon = problem.horizon(finish)

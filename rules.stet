@@ -27,6 +27,14 @@ spec fn are_declared(runs: [Run], actions: [Action]) -> Bool {
   }
 }
 
+pub spec fn are_in_windows(runs: [Run], actions: [Action]) -> Bool {
+  every run in runs {
+    every action in actions {
+      if action.name == run.action { action.window_covers(run.start, run.start + action.duration) }
+    }
+  }
+}
+
 spec fn stand_for(spans: [Span], actions: [Action], runs: [Run]) -> Bool {
   spans.size == runs.size and every i, span in spans {
     span.start == runs[i].start and span.action.name == runs[i].action and actions.has(span.action)
