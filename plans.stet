@@ -155,6 +155,8 @@ pub fn plan_of(problem: Problem, runs: [Run]) -> Plan fails InvalidProblem | Fla
   }
 
   spec totals = plan.total_slacks()
+
+  // This is why `Plan.runs` can't put a step off past the end of time.
   proof replaying.stays_within_horizon(problem, runs, totals.all, horizon)
 
   plan
