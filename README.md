@@ -136,9 +136,9 @@ In bench/main.stet, a job shop of 1,000 actions takes about a second, as do 1,00
 Giving a plan its times and slack takes no states, so `max_states` hardly limits it. If the steps all affect each other, both time and memory grow with the square of their number: 2,000 take 2 s and half a gigabyte.
 
 Planning is exponential at worst, which is why there's `max_states`. A state usually takes a kilobyte or two, and more in a large problem. A small problem gets through 100,000 in half a second to five, and ten times as many can take up to about thirty times as long if its jobs loop. These can each need over 100,000 states:
-- **There's no plan, or the deadline or the due ticks are very tight.** Nine jobs with a choice of three machines, or of three workers in a crew, can be too many. So can a dozen on one machine, unless it's plainly overbooked.
+- **There's no plan, or the deadline or the due ticks are very tight.** Nine jobs with a choice of three machines, or of three workers in a crew, can be too many. So can a dozen on one machine, unless it's plainly overbooked. Even a distant deadline or due tick can make it dearer to rule a goal out.
 - **An early choice turns out to be wrong much later.** Ten actions can then be too many, even with no deadline.
-- **Jobs can keep each other going, each starting so that another can end, and there's no plan.** The search follows them toward the next outside event or the end of a long job, so it gives up if that's far off.
+- **Jobs can keep each other going, each starting so that another can end, and there's no plan.** The search follows them toward the next outside event, an earliest start or the end of a long job, so it gives up if that's far off.
 
 A plainly overbooked machine is `:impossible` at once, however many jobs it has. That's a machine written as above, whose fact nothing else adds. Its jobs count if each is the only way to get a goal fact that isn't initial. It's overbooked if their durations, with a tick between each and the next, come to more than the deadline. It's also overbooked if those that have to run between two ticks, because of their windows or the deadline, come to more than the time between them. Crews, and other tight deadlines, may still give up.
 
