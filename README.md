@@ -152,8 +152,9 @@ Pieces of work are planned one at a time if they share no changing facts, or onl
 - **Slack is safe.** A plan from either planning call still works as `plan.runs(delay)`, for any delay. It also works if each step uses any part of its free slack, whatever the others do with theirs. Either way it finishes by the deadline, or with no deadline, by `plan.finish`. Mixing the two kinds of slack isn't covered.
 - **No slack is held back.** No step could be given more of either kind, as long as interfering events and repeats of an action keep their order, and every step ends in time. That means by its due tick, by the deadline or with none by the finish, and before a later outside event undoes the goal (lateness.stet). Another order might leave more.
 - Steps are listed by their starts, and each one's `end` is its start plus its action's duration.
-- With no limit, the finish that `find_shortest_plan` returns is within the tolerance of its bound. With a limit, it's further off only if the count of states has reached that limit. The count never passes the limit, in either planning call, but it's only tested that every state is counted.
-- The scheduler's solver returns the earliest or the latest times that keep the gaps it was given, and finds none only if those contradict each other (planner/network.stet).
+- With no limit, the finish that `find_shortest_plan` returns is within the tolerance of its bound.
+- The planner's count of states never passes the limit that it's handed, and `find_shortest_plan` stops short of the tolerance only at that limit. It's only tested that this limit is your `max_states`, and that every state is counted.
+- Given the gaps that have to be kept between steps, the planner finds the earliest or the latest times that keep them. It finds none only if they contradict each other (planner/network.stet).
 
 Nothing else is proved about the search, or about how its answer becomes start times. So it isn't proved that no plan finishes before the bound. Nor is it proved that a call returns, and doesn't panic or run forever.
 
