@@ -1,7 +1,7 @@
 # Notes
 
 ## Open questions about the spec
-- Programs that use no earliest start or due tick should need no change, but a flaw has to say which of the two a run broke. That takes two new cases of `Flaw`, so a program that matches every case with no `else` needs two more arms. Is that acceptable?
+None.
 
 ## Rules that must always hold
 1. An action has the facts that it needs when it starts and when it ends.
