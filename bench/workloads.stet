@@ -80,6 +80,27 @@ pub fn bookings(jobs: Size) -> Problem {
   Problem { initial: ["machine free"], actions: actions.reversed(), goal: all_done(actions) }
 }
 
+// One machine has some plain jobs, and then some orders. Each operation of an order needs the one
+// before it, and only the last is due.
+pub fn rush_orders(jobs: Size, orders: Size, operations: Size, due: Tick) -> Problem {
+  var actions = numbered("job", jobs).map(name => job(name, 10, "machine free"))
+  var goal = all_done(actions)
+  for order in numbered("order", orders) {
+    var previous = List<Fact>()
+    for i, name in numbered("{order}, operation", operations) {
+      var operation = job(name, 10, "machine free")
+      operation.at_start.needs.append(previous)
+      if i == operations - 1 { operation.due = due }
+      actions.push(operation)
+      previous = ["{name} done"]
+    }
+
+    goal.append(previous)
+  }
+
+  Problem { initial: ["machine free"], actions, goal }
+}
+
 // Vans drive around a ring of towns, and have to stand still to load or unload a parcel.
 pub fn deliveries(vans: Size, towns: Size, parcels: Size) -> Problem {
   var rng = random.new(1), problem = Problem { goal: [] }
