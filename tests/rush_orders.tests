@@ -1,8 +1,9 @@
 // A due tick on an order's last operation should be enough, wherever the order is listed.
 
-import overlap { Plan, Problem, Tick }
-import random
+import overlap { Action, Endpoint, OutsideEvent, Plan, Problem, Tick }
+import random { Rng }
 import ../bench/workloads { rush_orders }
+import ./rewording { jumbled }
 
 // The orders are listed last, first, and then shuffled among the plain jobs.
 fn listings(due: Tick) -> List<Problem> {
@@ -36,4 +37,80 @@ test "rush orders are done in time, even if they need the machine's first eight 
 test "so are longer orders, and more of them" {
   expect both_plans(rush_orders(30, 4, 3, 200)).all(plan => plan.finish == 461)
   expect both_plans(rush_orders(100, 10, 2, 300)).all(plan => plan.finish == 1319)
+}
+
+// No mistake is possible if the orders go first, so each start and each end should take a state.
+test "whatever leads up to urgent work is done first, however it's written" (seed: u64) {
+  set_time_limit(120s)
+  var rng = random.new(seed)
+  problem = jumbled(busy_shop(edit rng), edit rng)
+  expect overlap.find_plan(problem, max_states: 3 * problem.actions.size) succeeds
+}
+
+// The plain jobs would keep the machines busy until after the orders are due. But there's time for
+// the operations to run one at a time, even if each has to wait for a plain job.
+fn busy_shop(edit rng: Rng) -> Problem {
+  machines = rng.between(1, 2)
+  var problem = Problem { initial: List.filled_by(machines, i => "machine {i}"), goal: [] }
+  for i in 0..30 * machines {
+    problem.actions.push(task_on(i % machines, "job {i}", edit rng))
+    problem.goal.push("job {i} done")
+  }
+
+  lengths = List.filled_by(rng.between(2, 3), _ => rng.between(2, 3))
+  due = lengths.sum() * (longest + 1) * machines
+  for order, length in lengths {
+    for i in 0..length {
+      var operation = task_on(rng.below(machines), "order {order}, {i}", edit rng)
+      if i > 0 {
+        follow(edit operation, "order {order}, {i - 1} done", edit rng)
+      }
+
+      if i == length - 1 { make_due(edit problem, edit operation, due, edit rng) }
+      problem.actions.push(operation)
+
+      // There may be another way to begin an order.
+      if i == 0 and rng.chance(0.3) {
+        twin = task_on(rng.below(machines), operation.name, edit rng)
+        problem.actions.push(Action { ..twin, name: "{twin.name}, another way" })
+      }
+    }
+
+    problem.goal.push("order {order}, {length - 1} done")
+  }
+
+  problem
+}
+
+const longest = 12
+
+fn task_on(machine: Size, name: Str, edit rng: Rng) -> Action {
+  Action {
+    name,
+    duration: rng.between(6, longest),
+    at_start: Endpoint { needs: ["machine {machine}"], removes: ["machine {machine}"] },
+    at_end: Endpoint { adds: ["machine {machine}", "{name} done"] },
+  }
+}
+
+// The operation may use the fact up, or need it throughout.
+fn follow(edit operation: Action, fact: Str, edit rng: Rng) {
+  if rng.chance(0.3) {
+    operation.throughout.push(fact)
+  } else {
+    operation.at_start.needs.push(fact)
+    if rng.chance(0.5) { operation.at_start.removes.push(fact) }
+  }
+}
+
+// An outside event that takes away what an operation needs is as good as a due tick.
+fn make_due(edit problem: Problem, edit operation: Action, due: Tick, edit rng: Rng) {
+  if rng.chance(0.7) {
+    operation.due = due
+  } else {
+    van = "van for {operation.name}"
+    operation.at_end.needs.push(van)
+    problem.initial.push(van)
+    problem.outside_events.push(OutsideEvent { at: due + 1, removes: [van] })
+  }
 }
