@@ -13,6 +13,9 @@ pub data Estimate {
   // search would rush past windows that it needs.
   work: Size = 0,
   finish: Int,
+  // For each event, when it seems to be needed by. That's its expiry, or sooner if it leads up to
+  // something urgent.
+  needed_by: List<Int>,
 }
 
 // Returns none if the goal certainly can't be reached. The work so far ends at `busy_until`.
@@ -23,13 +26,13 @@ pub fn estimate(
   forecast: Forecast,
   busy_until: Int,
 ) -> Estimate? {
-  providers = cheapest_providers(task, gates, situation, forecast)
+  (providers, order) = cheapest_providers(task, gates, situation, forecast)
   var wanted: List<EventId> = situation.running.map(end_of)
   for fact in task.goal {
     if not situation.facts.has(fact) { wanted.push(try providers[fact]) }
   }
 
-  var found = Estimate { finish: busy_until }
+  var found = Estimate { finish: busy_until, needed_by: task.expiries }
   while wanted.pop() is some(id) {
     if not found.events.add(id) { continue }
     if forecast.time_of(task, id) is some(time) { found.finish = max(found.finish, time) }
@@ -48,8 +51,38 @@ pub fn estimate(
     found.work += 1
   }
 
+  for _, id in reverse order {
+    if found.events.has(id) { found.pass_back_urgency(task, situation, providers, id) }
+  }
+
   found
 }
+
+// If an event has to be sooner than the deadline calls for, so do those that it waits for.
+fn Estimate.pass_back_urgency(
+  edit self,
+  task: Task,
+  situation: Situation,
+  providers: [EventId?],
+  id: EventId,
+) {
+  // Once an event is overdue it can't be more urgent, so a long chain can't overflow.
+  tick = max(@needed_by[id], 0)
+  match task.events[id].kind {
+    :start(job) => if tick + task.jobs[job].duration >= task.last_tick { return }
+    :end(job) => {
+      if tick >= task.last_tick { return }
+      if not situation.running.has(job) { @hurry(start_of(job), tick - task.jobs[job].duration) }
+    }
+    :outside(_) => return
+  }
+
+  for fact in task.events[id].needs {
+    if providers[fact] is some(provider) { @hurry(provider, tick - 1) }
+  }
+}
+
+fn Estimate.hurry(edit self, id: EventId, tick: Int) { @needed_by[id] = min(@needed_by[id], tick) }
 
 // Whether the event removes a fact that's needed by another, which itself seems to be needed.
 pub fn Estimate.is_set_back_by(self, task: Task, gates: Gates, id: EventId) -> Bool {
@@ -63,14 +96,15 @@ data Offer { cost: Int, time: Int, event: EventId }
 Offer is Ordered
 
 // For each fact that doesn't hold, returns the event that adds it for the least work, and of those
-// the soonest. An event costs 1 more than the sum of what it needs.
+// the soonest. An event costs 1 more than the sum of what it needs. Also lists the events that can
+// happen, each after those that it waits for.
 fn cheapest_providers(
   task: Task,
   gates: Gates,
   situation: Situation,
   forecast: Forecast,
-) -> List<EventId?> {
-  var providers: List<EventId?> = List.filled(task.fact_count, none)
+) -> (List<EventId?>, List<EventId>) {
+  var providers: List<EventId?> = List.filled(task.fact_count, none), order = List<EventId>()
   var missing = List.filled_by(task.events.size, id => situation.count_missing(task, id))
   var costs = List.filled(task.events.size, 1), queue = Heap<Offer>(), helped = List<EventId>()
   for id in 0..task.events.size {
@@ -80,6 +114,7 @@ fn cheapest_providers(
   }
 
   while queue.pop((a, b) => a < b) is some(offer) {
+    order.push(offer.event)
     for fact in task.events[offer.event].adds {
       if situation.facts.has(fact) or providers[fact] is not none { continue }
       providers[fact] = offer.event
@@ -100,5 +135,5 @@ fn cheapest_providers(
     }
   }
 
-  providers
+  (providers, order)
 }

@@ -23,7 +23,7 @@ pub data Rank {
   opens_more: Bool,
   // Then comes the event that can happen soonest, and of those, the most urgent.
   time: Int,
-  expiry: Int,
+  needed_by: Int,
   // If it costs nothing to have played an outside event, we'd rather not play it again.
   outside_left: Size,
 }

@@ -183,7 +183,7 @@ fn Search.expand(edit self, take state: State) {
       ends_too_soon: event.kind is :end(_) and estimate.is_set_back_by(@task, @gates, id),
       opens_more: event.kind is not :end(_),
       time: time + @handicaps[id],
-      expiry: @task.expiries[id],
+      needed_by: estimate.needed_by[id],
       outside_left: @task.events.size - state.situation.next_outside,
     }
 

@@ -148,7 +148,7 @@ test "a larger limit never gives the shop a later finish or a lower bound" {
 test "two castings are done on the first day" {
   set_time_limit(120s)
   problem = foundry(2, 1, 2)
-  expect overlap.find_plan(problem).finish == 1466
+  expect overlap.find_plan(problem).finish == 166
   expect settled(problem) == 144
 
   // The four single ticks between its steps don't stretch.
