@@ -66,6 +66,7 @@ cut: 10 to 15
 ```
 - **They aren't events,** so they interfere with nothing, and a job may just fit. The problem's deadline still holds too.
 - **They don't force an action to run,** and the finish never waits for one that isn't used.
+- **A due tick on an order's last step is enough.** The planner hurries the steps that lead up to it, wherever they're listed.
 - **If they leave too little time,** the action can't run. The problem is still valid, since another action may do the job.
 - **`replay` rejects a run that breaks one,** with `:starts_too_early(run)` or `:ends_after_due(run)`.
 
@@ -140,7 +141,7 @@ Planning is exponential at worst, which is why there's `max_states`. A state usu
 - **An early choice turns out to be wrong much later.** Ten actions can then be too many, even with no deadline.
 - **Jobs can keep each other going, each starting so that another can end, and there's no plan.** The search follows them toward the next outside event, an earliest start or the end of a long job, so it gives up if that's far off.
 
-A plainly overbooked machine is `:impossible` at once, however many jobs it has. That's a machine written as above, whose fact nothing else adds. Its jobs count if each is the only way to get a goal fact that isn't initial. It's overbooked if their durations, with a tick between each and the next, come to more than the deadline. It's also overbooked if those that have to run between two ticks, because of their windows or the deadline, come to more than the time between them. Crews, and other tight deadlines, may still give up.
+A plainly overbooked machine is `:impossible` at once, however many jobs it has. That's a machine written as above, whose fact nothing else adds. Its jobs count if each is the only way to get a fact that isn't initial, and that's needed by the goal or by another such job. It's overbooked if their durations, with a tick between each and the next, come to more than the deadline. It's also overbooked if those that have to run between two ticks, because of their windows, the due ticks of jobs that wait for them or the deadline, come to more than the time between them. Crews, and other tight deadlines, may still give up.
 
 Pieces of work are planned one at a time if they share no changing facts, or only a set-up, whose facts no action removes. So thirty chores that need the site unlocked don't make the rest any harder. Pieces are searched together if they can't agree on one way to do the set-up, if a later action needs them both, or if an outside event undoes one's goal before another is done.
 
@@ -166,6 +167,7 @@ Nothing else is proved about the search, or about how its answer becomes start t
   - Problems of up to 16 actions and 32 facts are built around a known plan, and must never be called impossible, though the search may give up. Small ones must still be solved when their times are stretched almost to 2^60.
   - Small problems must still be solved beside a very long job, or a very late outside event, earliest start or due tick, and get the right answer beside a dozen unrelated jobs.
   - Pieces that share a set-up are compared with the model too. Thirty chores after a set-up must get the same answer as two.
+  - Random rush orders, among 30 to 60 other jobs, must be planned in three states for each action.
   - The rule for an overbooked machine is tried a tick either side of its limit, and compared with the model on problems that just miss its conditions.
   - Anything larger is tested by examples alone.
 - No plan finishes before the bound.

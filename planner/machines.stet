@@ -1,7 +1,7 @@
 // Notices a machine that has more work than there's time for. The search would only find that out
 // by trying the jobs in every order.
 
-import bitset { BitSet }
+import graph { Graph }
 import ../problems { Tick }
 import ./numbering { EventId, FactId, JobId, Task, end_of, start_of }
 
@@ -9,14 +9,14 @@ import ./numbering { EventId, FactId, JobId, Task, end_of, start_of }
 // run one at a time, and since adding a fact interferes with needing it, a tick apart.
 pub fn is_any_overbooked(task: Task) -> Bool {
   adders = adders_in_time(task)
-  essential = essential_jobs(task, adders)
+  due = essential_jobs(task, adders)
   for fact, events in adders {
     jobs = events.filter_map(id => job_giving_back(task, id, fact))
     if jobs.size < events.size { continue }
 
-    booked = jobs.filter(job => essential.has(job)).sorted_by(job => task.jobs[job].latest_end)
+    booked = jobs.filter(job => due.has(job)).sorted_by(job => due[job])
     for from in Set.of(booked.map(job => task.jobs[job].earliest_start)) {
-      if is_overbooked_from(task, booked, from) { return true }
+      if is_overbooked_from(task, booked, due, from) { return true }
     }
   }
 
@@ -25,12 +25,12 @@ pub fn is_any_overbooked(task: Task) -> Bool {
 
 // Whether the jobs that can't start before this tick would be late, even if they could all start at
 // it. They have to be listed by when they're due, since no other order would then do better.
-fn is_overbooked_from(task: Task, booked: [JobId], from: Tick) -> Bool {
+fn is_overbooked_from(task: Task, booked: [JobId], due: Map<JobId, Int>, from: Tick) -> Bool {
   var start: Int = from
   for id in booked {
     job = task.jobs[id]
     if job.earliest_start < from { continue }
-    if start + job.duration > min(job.latest_end, task.last_tick) { return true }
+    if start + job.duration > due[id] { return true }
     start += job.duration + 1
   }
 
@@ -48,17 +48,40 @@ fn adders_in_time(task: Task) -> List<List<EventId>> {
   adders
 }
 
-// The jobs that are each the only way to get one of the goal's facts.
-fn essential_jobs(task: Task, adders: [List<EventId>]) -> BitSet {
-  var essential = BitSet.new()
-  for fact in task.goal {
-    if task.initial.has(fact) { continue }
-    first = adders[fact].first() else continue
-    (:start(job) | :end(job)) = task.events[first].kind else continue
-    if adders[fact].all(id => id == start_of(job) or id == end_of(job)) { essential.add(job) }
+// Returns the jobs that have to run, and for each, a tick by which its first run has to end. Each
+// is the only way to get a fact that the goal needs, or that another of them does.
+fn essential_jobs(task: Task, adders: [List<EventId>]) -> Map<JobId, Int> {
+  sources = List.filled_by(task.fact_count, fact => only_source(task, adders[fact], fact))
+  waits_for = Graph.filled_by(task.jobs.size, (edit graph, job) => {
+    for fact in task.events[start_of(job)].needs + task.events[end_of(job)].needs {
+      if sources[fact] is some(source) { graph.add(source) }
+    }
+  })
+
+  // Backward, a job comes before those that it waits for, unless they also wait for it.
+  order = waits_for.postorder(task.goal.filter_map(fact => sources[fact].map(job => Int(job))))
+  var due = Map.of(order, job => (JobId(job), min(task.jobs[job].latest_end, task.last_tick)))
+  for _, job in reverse order {
+    for (id, tick) in [
+      (start_of(job), due[job] - task.jobs[job].duration),
+      (end_of(job), due[job]),
+    ] {
+      for fact in task.events[id].needs {
+        source = sources[fact] else continue
+        lead = if adders[fact].has(start_of(source)) { task.jobs[source].duration } else { 0 }
+        due[source] = min(due[source], max(tick - 1 + lead, 0))
+      }
+    }
   }
 
-  essential
+  due
+}
+
+// Returns the job without which the fact can't hold, given the events that add it.
+fn only_source(task: Task, adders: [EventId], fact: FactId) -> JobId? {
+  if task.initial.has(fact) { return none }
+  (:start(job) | :end(job)) = task.events[try adders.first()].kind else return none
+  if adders.all(id => id == start_of(job) or id == end_of(job)) { job } else { none }
 }
 
 // Returns the job that this event ends, if its start needs and removes the fact.

@@ -3,7 +3,7 @@
 import overlap { Problem, Run }
 import random { Rng }
 import ./model { World, random_world }
-import ./planting { nearly_a_machine, planted_world }
+import ./planting { linked_jobs, nearly_a_machine, planted_world }
 import ./rewording { jumbled, stretched }
 import ./windowing { with_snug_windows, with_windows, worlds_with_windows }
 
@@ -46,6 +46,15 @@ test "they agree on how soon a machine's jobs can be done, and on near misses" (
   var rng = random.new(seed)
   for _ in 0..20 {
     world = nearly_a_machine(edit rng)
+    expect_agreement(world, jumbled(world.problem(), edit rng))
+  }
+}
+
+test "they agree when a machine's jobs are only needed by other jobs" (seed: u64) {
+  set_time_limit(120s)
+  var rng = random.new(seed)
+  for _ in 0..20 {
+    world = linked_jobs(edit rng)
     expect_agreement(world, jumbled(world.problem(), edit rng))
   }
 }

@@ -100,6 +100,31 @@ pub fn nearly_a_machine(edit rng: Rng) -> World {
   world
 }
 
+// Four jobs, most of them on one machine, wait for each other at either end. Only some of them are
+// in the goal, and only some are due.
+pub fn linked_jobs(edit rng: Rng) -> World {
+  var world = World { initial: 16, activities: [], outside: [], goal: 8, deadline: none }
+  for i in 0..4 {
+    machine: Facts = if rng.chance(0.8) { 16 } else { 0 }
+    var job = Activity {
+      duration: rng.between(1, 4),
+      first: Change { needs: machine, removes: machine },
+      during: 0,
+      last: Change { adds: machine },
+    }
+
+    if rng.chance(0.3) { job.first.adds |= 1 << i } else { job.last.adds |= 1 << i }
+    if rng.chance(0.7) { job.first.needs |= Facts(rng.below(1 << i)) }
+    if rng.chance(0.3) { job.last.needs |= 1 << rng.below(4) }
+    if rng.chance(0.1) { job.last.adds |= 1 << rng.below(4) }
+    if rng.chance(0.3) { world.goal |= 1 << i }
+    if rng.chance(0.4) { job.due = rng.between(4, 16) }
+    world.activities.push(job)
+  }
+
+  world
+}
+
 fn with_fact_toggled(take world: World, fact: Facts, edit rng: Rng) -> World {
   edit activity = world.activities[rng.below(world.activities.size)]
   edit change = if rng.chance(0.5) { activity.first } else { activity.last }

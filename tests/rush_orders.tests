@@ -21,6 +21,8 @@ fn listings(due: Tick) -> List<Problem> {
 // Returns each planning call's plan. The limit is a few times what the largest takes.
 fn both_plans(problem: Problem) -> List<Plan> {
   best = overlap.find_shortest_plan(problem, max_states: 1000)
+  expect best.is_shortest()
+
   plans: List<Plan> = [overlap.find_plan(problem, max_states: 1000), best.plan]
   for plan in plans { expect overlap.replay(problem, plan.runs()) == plan.finish }
   plans
@@ -37,6 +39,13 @@ test "rush orders are done in time, even if they need the machine's first eight 
 test "so are longer orders, and more of them" {
   expect both_plans(rush_orders(30, 4, 3, 200)).all(plan => plan.finish == 461)
   expect both_plans(rush_orders(100, 10, 2, 300)).all(plan => plan.finish == 1319)
+}
+
+test "orders that are due a tick too soon are ruled out at once" {
+  for problem in listings(86) {
+    expect overlap.find_plan(problem, max_states: 0) fails :impossible
+    expect overlap.find_shortest_plan(problem, max_states: 0) fails :impossible
+  }
 }
 
 // No mistake is possible if the orders go first, so each start and each end should take a state.
