@@ -47,15 +47,21 @@ pub fn job_shop(parts: Size, machines: Size) -> Problem {
   Problem { initial: numbered("machine", machines), actions, goal: all_done(actions) }
 }
 
+// A shift on each of these days. Ticks are minutes.
+pub fn calendar(first_day: Size, last_day: Size) -> List<OutsideEvent> {
+  var events = List<OutsideEvent>()
+  for day in first_day..=last_day {
+    events.push(OutsideEvent { at: 1440 * day + 540, adds: ["on shift"] })
+    events.push(OutsideEvent { at: 1440 * day + 1020, removes: ["on shift"] })
+  }
+
+  events
+}
+
 // A crew can do three jobs in a day's shift, and has no day to spare.
 pub fn shifts(days: Size) -> Problem {
   actions = numbered("job", 3 * days).map(name => job(name, 150, "crew", ["on shift"]))
-  var outside_events = List<OutsideEvent>()
-  for day in 0..days {
-    outside_events.push(OutsideEvent { at: 1440 * day + 540, adds: ["on shift"] })
-    outside_events.push(OutsideEvent { at: 1440 * day + 1020, removes: ["on shift"] })
-  }
-
+  outside_events = calendar(0, days - 1)
   Problem { initial: ["crew"], actions, outside_events, goal: all_done(actions) }
 }
 
@@ -193,6 +199,13 @@ pub fn classic_shop() -> Problem {
     }
   }
 
+  problem
+}
+
+// Makes every action need the shift, which is on to begin with.
+pub fn on_shift(take problem: Problem) -> Problem {
+  problem.initial.push("on shift")
+  for edit action in problem.actions { action.throughout.push("on shift") }
   problem
 }
 
