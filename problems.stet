@@ -65,6 +65,13 @@ internal fn Action.start_needs(self) -> List<Fact> {
 
 internal fn Action.end_needs(self) -> List<Fact> { @at_end.needs + @throughout }
 
+internal fn Action.changes(self) -> List<Fact> {
+  @at_start.adds + @at_start.removes + @at_end.adds + @at_end.removes
+}
+
+// Every fact that the action needs or changes.
+internal fn Action.facts(self) -> List<Fact> { @start_needs() + @end_needs() + @changes() }
+
 internal spec fn Action.window_covers(self, start: Int, end: Int) -> Bool {
   @earliest_start <= start and if @due is some(due) { end <= due }
 }
@@ -79,6 +86,18 @@ internal fn Problem.last_tick(self) -> Tick {
   }
 
   @deadline else max_tick
+}
+
+// Leaves out the outside events that can't touch any plan. Those are the ones after the deadline,
+// and those whose facts no action or goal names.
+internal fn Problem.without_idle_events(self) -> Problem {
+  named = Set.of(@goal + @actions.flat_map(action => action.facts()))
+  outside_events = @outside_events.filter(event => {
+    event.at <= @last_tick()
+      and (event.adds.any(fact => named.has(fact)) or event.removes.any(fact => named.has(fact)))
+  })
+
+  Problem { ..self, outside_events }
 }
 
 // A plan's finish may slip to the deadline, but not as far as an outside event that undoes the

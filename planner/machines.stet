@@ -59,6 +59,7 @@ fn essential_jobs(task: Task, adders: [List<EventId>]) -> Map<JobId, Int> {
   })
 
   // Backward, a job comes before those that it waits for, unless they also wait for it.
+  // allow(slow-guard): it takes one pass over the goal.
   order = waits_for.postorder(task.goal.filter_map(fact => sources[fact].map(job => Int(job))))
   var due = Map.of(order, job => (JobId(job), min(task.jobs[job].latest_end, task.last_tick)))
   for _, job in reverse order {

@@ -13,9 +13,10 @@ import ./trimming
 // A search tries every mix of unrelated work before it takes back a mistake, so separate parts are
 // best planned separately. But each part then has to wait through the outside events by itself, so
 // we first see whether the whole is easy.
-pub fn find_runs(problem: Problem, edit budget: Budget) -> List<Run> fails NoPlan {
+pub fn find_runs(given: Problem, edit budget: Budget) -> List<Run> fails NoPlan {
   claim budget.follows(old budget)
 
+  problem = given.without_idle_events()
   task = Task.new(problem)
   if machines.is_any_overbooked(task) { fail :impossible }
 

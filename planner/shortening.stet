@@ -54,17 +54,20 @@ pub fn shorten(problem: Problem, tolerance: Tick, edit budget: Budget) -> Best f
 
   runs = planning.find_runs(problem, edit budget).sorted_by(run => run.start)
   finish = finish_of(problem, runs)
-  var best = Best { runs, finish, bound: bounding.plain_bound(problem, finish) }
+
+  // Every try is for an earlier finish, so nothing after this one matters to them.
+  shorter = Problem { ..problem, deadline: finish }.without_idle_events()
+  var best = Best { runs, finish, bound: bounding.plain_bound(shorter, finish) }
 
   // This is enough to play the plan's events, and make as many mistakes.
-  allowance = 2 * (2 * runs.size + problem.outside_events.size) + 1
+  allowance = 2 * (2 * runs.size + shorter.outside_events.size) + 1
   var pursuits = Aim.all.map(aim => Pursuit { aim, allowance })
   while best.finish - best.bound > tolerance and not budget.is_used_up() {
     invariant best.is_for(problem) and budget.follows(old budget)
 
     edit pursuit = pursuits.min_by(each => each.cost / each.aim.weight) else panic("there are aims")
     var share = budget.share(pursuit.allowance)
-    is_decided = best.try_deadline(problem, pursuit.deadline(best, tolerance), edit share)
+    is_decided = best.try_deadline(problem, shorter, pursuit.deadline(best, tolerance), edit share)
     pursuit.note_try(is_decided, share.spent - budget.spent, best.finish - best.bound)
     budget.spent = share.spent
   }
@@ -77,15 +80,22 @@ fn small_groups_first(problem: Problem) -> List<Action> {
   Split.new(problem).groups.sorted_by(group => group.actions.size).flat_map(group => group.actions)
 }
 
-// Returns false if the try gave up, which says nothing about the bound.
-fn Best.try_deadline(edit self, problem: Problem, deadline: Tick, edit budget: Budget) -> Bool {
+// Plans `shorter`, and replays what it finds against the whole problem. Returns false if the try
+// gave up, which says nothing about the bound.
+fn Best.try_deadline(
+  edit self,
+  problem: Problem,
+  shorter: Problem,
+  deadline: Tick,
+  edit budget: Budget,
+) -> Bool {
   claim if (old self).is_for(problem) { @is_for(problem) }
   claim budget.follows(old budget)
 
   hurried = Problem {
-    ..problem,
-    actions: small_groups_first(problem),
-    deadline: bounding.last_chance(problem, deadline),
+    ..shorter,
+    actions: small_groups_first(shorter),
+    deadline: bounding.last_chance(shorter, deadline),
   }
 
   runs = planning.find_runs(hurried, edit budget) catch reason {

@@ -28,11 +28,11 @@ pub fn Split.new(problem: Problem) -> Split {
   actions = numbering.useful_actions(problem)
   var changers = Map<Fact, Size>(), linked = UnionFind.new()
   for index, action in actions {
-    for fact in changed_by(action) { changers[fact] = index }
+    for fact in action.changes() { changers[fact] = index }
   }
 
   for index, action in actions {
-    for fact in used_by(action) {
+    for fact in action.facts() {
       if changers.get(fact) is some(changer) { _ = linked.union(index, changer) }
     }
   }
@@ -72,14 +72,14 @@ fn pieces_of(actions: [Action]) -> List<Piece> {
 fn ties_between(actions: [Action]) -> Graph {
   var nodes = Map<Fact, Int>(), edges = List<(Int, Int)>()
   for index, action in actions {
-    for fact in used_by(action) {
+    for fact in action.facts() {
       edges.push((index, nodes.get_or_insert(fact, actions.size + nodes.size)))
     }
   }
 
   removed = Set.of(actions.flat_map(action => action.at_start.removes + action.at_end.removes))
   for index, action in actions {
-    for fact in changed_by(action) + used_by(action).filter(fact => removed.has(fact)) {
+    for fact in action.changes() + action.facts().filter(fact => removed.has(fact)) {
       edges.push((nodes[fact], index))
     }
   }
@@ -92,7 +92,7 @@ pub fn Split.piece_count(self) -> Int { @groups.sum(group => group.pieces.size) 
 // Returns the problem as these actions see it. If they're a piece, or several, and that has no
 // plan, then the whole has none.
 pub fn Split.part_for(self, problem: Problem, actions: [Action]) -> Problem {
-  facts = Set.of(actions.flat_map(used_by) + @common_goal)
+  facts = Set.of(actions.flat_map(action => action.facts()) + @common_goal)
   outside_events = problem.outside_events.map(event => OutsideEvent {
     at: event.at,
     adds: event.adds.filter(fact => facts.has(fact)),
@@ -106,12 +106,4 @@ pub fn Split.part_for(self, problem: Problem, actions: [Action]) -> Problem {
     goal: problem.goal.filter(fact => facts.has(fact)),
     deadline: problem.deadline,
   }
-}
-
-fn changed_by(action: Action) -> List<Fact> {
-  action.at_start.adds + action.at_start.removes + action.at_end.adds + action.at_end.removes
-}
-
-fn used_by(action: Action) -> List<Fact> {
-  action.start_needs() + action.end_needs() + changed_by(action)
 }
