@@ -16,6 +16,7 @@ None.
 10. With the same problem and tolerance, a larger limit never loses the plan, and never gives a later finish or a lower bound.
 11. No step in a returned plan starts before its action's earliest start, or ends after its due tick.
 12. Replaying never accepts a run that does.
+13. An outside event changes no answer to a valid problem, at any limit, if it's after the deadline, or if no action or goal names any of its facts.
 
 ## Other rules that a user would notice
 - An action doesn't overlap itself, though it may run again from the tick at which it ends. To bake in two ovens at once, declare an action for each.

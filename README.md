@@ -129,6 +129,8 @@ Each step has two kinds of slack. It can start up to `free_slack` ticks late wit
 | A job has windows that recur, such as shifts | It needs a fact throughout, which outside events add and remove. |
 | Something must not hold | Keep an opposite fact, such as "valve shut". |
 
+You can pass one calendar with every problem. An outside event that's after the deadline, or whose facts no action or goal names, changes no answer, and costs little more than reading it. Events that contradict each other still make the problem invalid.
+
 ## Speed
 `find_shortest_plan` does what `find_plan` does, and then tries earlier deadlines. On all but small or plain problems it uses every state that it's allowed. 100,000 take 2 s for a shop of 36 actions, 7 s for a foundry of 91, and about a minute for a shop of 1,000. Ruling out a shorter plan is the hard part, and takes a few times the states that `find_plan` would need for that one deadline. So six tangled actions can be too many for the default limit, and with no limit, a shop of 16 actions that may each be repeated took three minutes. A tolerance can save most of that work. The rest of this section is about `find_plan`, and so about each try too.
 
@@ -175,6 +177,7 @@ Nothing else is proved about the search, or about how its answer becomes start t
   - Such problems must still be settled when their times are stretched almost to 2^60.
   - On problems of up to 16 actions, the bound must not pass a known plan's finish.
   - It must equal the length of a random chain of steps. Otherwise, how good the plan and the bound are is tested by examples, and test/shortest_calls.stet times the largest.
+- Outside events that can't matter change no call's answer. That's tried on random problems at several limits, and test/idle_calendars.stet times it with 200,000 events.
 - Each step starts as early as its order and the earliest starts allow. That's compared with the same model.
 - Three or four jobs that can keep each other going get through 100,000 states in under 10 s, or return a plan of up to 2,000 steps (test/short_calls.stet).
 - `max_states` and its default, and the details in an `InvalidProblem` or a `Flaw`, are tested by examples alone.

@@ -15,6 +15,7 @@ pub spec fn Leeway.admits(self, delays: [Int]) -> Bool {
 
 // Every run has to end by the horizon, and by its due tick.
 pub fn leeway_of(problem: Problem, runs: [Run], horizon: Tick) -> Leeway fails Flaw {
+  proved require horizon <= problem.last_tick()
   claim if succeeds { result.is_for(runs.size) }
   claim if succeeds {
     every delays: Times {
@@ -34,7 +35,11 @@ pub fn leeway_of(problem: Problem, runs: [Run], horizon: Tick) -> Leeway fails F
     }
   }
 
-  timeline_of(problem, runs).leeway(horizon)
+  whole = timeline_of(problem, runs)
+  timeline = whole.within(problem.scope())
+  proof idle_events_limit_no_delay(problem, whole, timeline, problem.scope(), horizon)
+
+  timeline.leeway(horizon)
 }
 
 fn Timeline.leeway(self, horizon: Tick) -> Leeway {

@@ -70,7 +70,21 @@ internal fn Action.changes(self) -> List<Fact> {
 }
 
 // Every fact that the action needs or changes.
-internal fn Action.facts(self) -> List<Fact> { @start_needs() + @end_needs() + @changes() }
+internal fn Action.facts(self) -> List<Fact> {
+  claim every fact: Fact {
+    if @names(fact) { result.has(fact) }
+  }
+
+  @at_start.needs + @end_needs() + @changes()
+}
+
+internal spec fn Action.names(self, fact: Fact) -> Bool {
+  @at_start.names(fact) or @throughout.has(fact) or @at_end.names(fact)
+}
+
+spec fn Endpoint.names(self, fact: Fact) -> Bool {
+  @needs.has(fact) or @adds.has(fact) or @removes.has(fact)
+}
 
 internal spec fn Action.window_covers(self, start: Int, end: Int) -> Bool {
   @earliest_start <= start and if @due is some(due) { end <= due }
@@ -88,15 +102,35 @@ internal fn Problem.last_tick(self) -> Tick {
   @deadline else max_tick
 }
 
-// Leaves out the outside events that can't touch any plan. Those are the ones after the deadline,
-// and those whose facts no action or goal names.
-internal fn Problem.without_idle_events(self) -> Problem {
-  named = Set.of(@goal + @actions.flat_map(action => action.facts()))
-  outside_events = @outside_events.filter(event => {
-    event.at <= @last_tick()
-      and (event.adds.any(fact => named.has(fact)) or event.removes.any(fact => named.has(fact)))
-  })
+// What an outside event has to touch if it's to matter to any plan. One that doesn't is idle.
+internal data Scope { facts: Set<Fact>, last_tick: Tick }
 
+internal fn Problem.scope(self) -> Scope {
+  claim result.covers(self)
+
+  var facts = Set.of(@goal)
+  for action in @actions { facts.extend(action.facts()) }
+  Scope { facts, last_tick: @last_tick() }
+}
+
+internal spec fn Scope.covers(self, problem: Problem) -> Bool {
+  @last_tick == problem.last_tick()
+    and (every fact in problem.goal { @facts.has(fact) })
+    and every action in problem.actions {
+      every fact: Fact {
+        if action.names(fact) { @facts.has(fact) }
+      }
+    }
+}
+
+internal fn Scope.is_touched_by(self, at: Int, adds: [Fact], removes: [Fact]) -> Bool {
+  at <= @last_tick and (adds.any(fact => @facts.has(fact)) or removes.any(fact => @facts.has(fact)))
+}
+
+internal fn Problem.without_idle_events(self) -> Problem {
+  scope = @scope()
+  outside_events =
+    @outside_events.filter(event => scope.is_touched_by(event.at, event.adds, event.removes))
   Problem { ..self, outside_events }
 }
 
@@ -116,9 +150,10 @@ internal fn Problem.horizon(self, finish: Tick) -> Tick {
     @may_slip(finish, result) and not @may_slip(finish, result + 1)
   }
 
+  goal = Set.of(@goal)
   var horizon = @deadline else finish
   for event in @outside_events {
-    if finish < event.at <= horizon and event.removes.any(fact => @goal.has(fact)) {
+    if finish < event.at <= horizon and event.removes.any(fact => goal.has(fact)) {
       horizon = event.at - 1
     }
   }

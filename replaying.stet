@@ -1,10 +1,10 @@
 // Judges a list of timed actions by the rules, and says how late they can run. It knows nothing of
 // how plans are found.
 
-part lateness, leeway, rules, proofs/same_order
+part lateness, leeway, rules, proofs/idle_events, proofs/same_order
 
 import ./planner/network { Link, Times }
-import ./problems { Action, Fact, InvalidProblem, Problem, Tick }
+import ./problems { Action, Fact, InvalidProblem, Problem, Scope, Tick }
 
 // One run of the action with this name.
 pub data Run { action: Text, start: Tick }
@@ -74,7 +74,10 @@ pub fn replay(problem: Problem, runs: [Run]) -> Tick fails InvalidProblem | Flaw
   }
 
   problems.validate(problem)
-  timeline = timeline_of(problem, runs)
+  whole = timeline_of(problem, runs)
+  timeline = whole.within(problem.scope())
+  proof idle_events_change_nothing(problem, whole, timeline, problem.scope())
+
   timeline.check_windows()
   timeline.check_ends(problem.last_tick())
   timeline.check_repeats()
@@ -145,6 +148,19 @@ fn timeline_of(problem: Problem, runs: [Run]) -> Timeline fails Flaw {
 
   events = spans.map(span => span.start_event()) + spans.map(span => span.end_event()) + outside
   Timeline { initial: problem.initial, spans, events }
+}
+
+// Leaves out the idle outside events. The checks compare events in pairs, so those would be costly.
+fn Timeline.within(self, scope: Scope) -> Timeline {
+  proved require @events.size >= 2 * @spans.size
+  claim result.abridges(self, scope)
+
+  var events = copy @events[..2 * @spans.size]
+  for event in @events[2 * @spans.size..] {
+    if scope.is_touched_by(event.at, event.adds, event.removes) { events.push(event) }
+  }
+
+  Timeline { ..self, events }
 }
 
 // Whether the fact holds once the events at this tick have happened.
