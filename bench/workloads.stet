@@ -65,6 +65,14 @@ pub fn shifts(days: Size) -> Problem {
   Problem { initial: ["crew"], actions, outside_events, goal: all_done(actions) }
 }
 
+// Jobs take turns on one machine, during shifts. The goal's last fact is a truck, which comes when
+// the calendar is over.
+pub fn awaiting_truck(jobs: Size, days: Size) -> Problem {
+  actions = numbered("job", jobs).map(name => job(name, 10, "machine free", ["on shift"]))
+  outside_events = calendar(0, days - 1) + [OutsideEvent { at: 1440 * days, adds: ["truck"] }]
+  Problem { initial: ["machine free"], actions, outside_events, goal: all_done(actions) + ["truck"] }
+}
+
 // Each order is due at a different tick, and they only fit if the last is done first.
 pub fn due_dates(orders: Size) -> Problem {
   initial = numbered("order", orders)
