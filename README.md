@@ -180,4 +180,5 @@ Nothing else is proved about the search, or about how its answer becomes start t
 - Outside events that can't matter change no call's answer. That's tried on random problems at several limits, and test/idle_calendars.stet times it with 200,000 events.
 - Each step starts as early as its order and the earliest starts allow. That's compared with the same model.
 - Three or four jobs that can keep each other going get through 100,000 states in under 10 s, or return a plan of up to 2,000 steps (test/short_calls.stet).
+- The order of the goal's facts hardly affects how long a call takes (test/goal_orders.stet).
 - `max_states` and its default, and the details in an `InvalidProblem` or a `Flaw`, are tested by examples alone.

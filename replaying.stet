@@ -1,7 +1,7 @@
 // Judges a list of timed actions by the rules, and says how late they can run. It knows nothing of
 // how plans are found.
 
-part lateness, leeway, rules, proofs/idle_events, proofs/same_order
+part histories, lateness, leeway, rules, proofs/idle_events, proofs/same_order
 
 import ./planner/network { Link, Times }
 import ./problems { Action, Fact, InvalidProblem, Problem, Scope, Tick }
@@ -83,8 +83,10 @@ pub fn replay(problem: Problem, runs: [Run]) -> Tick fails InvalidProblem | Flaw
   timeline.check_repeats()
   timeline.check_instants()
   timeline.check_throughout()
-  timeline.check_needs()
-  timeline.finish(problem.goal, problem.last_tick()) else fail Flaw.goal_not_reached
+
+  history = timeline.history()
+  timeline.check_needs(history)
+  timeline.finish(history, problem.goal, problem.last_tick()) else fail Flaw.goal_not_reached
 }
 
 pub fn spans_of(actions: [Action], runs: [Run]) -> List<Span> fails Flaw {
@@ -163,25 +165,6 @@ fn Timeline.within(self, scope: Scope) -> Timeline {
   Timeline { ..self, events }
 }
 
-// Whether the fact holds once the events at this tick have happened.
-fn Timeline.holds_after(self, fact: Fact, tick: Int) -> Bool {
-  claim result == @is_true_after(fact, tick)
-
-  var last_removal = -1
-  for i, event in @events {
-    invariant last_removal == -1
-      or last_removal <= tick and not @is_left_alone(fact, last_removal, last_removal)
-    invariant every seen in @events[..i] {
-      not (last_removal < seen.at <= tick and seen.removes.has(fact))
-    }
-
-    if last_removal < event.at <= tick and event.removes.has(fact) { last_removal = event.at }
-  }
-
-  (last_removal < 0 and @initial.has(fact))
-    or @events.any(event => last_removal < event.at <= tick and event.adds.has(fact))
-}
-
 fn Timeline.check_windows(self) fails Flaw {
   claim succeeds == @keeps_windows()
 
@@ -248,19 +231,22 @@ fn Timeline.check_throughout(self) fails Flaw {
   }
 }
 
-fn Timeline.check_needs(self) fails Flaw {
+fn Timeline.check_needs(self, history: History) fails Flaw {
+  proved require history.is_of(self)
   claim succeeds == @meets_needs()
 
   for event in @events {
     for fact in event.needs {
-      if not @holds_after(fact, event.at - 1) { fail :unmet_need(event.at, event.cause, fact) }
+      if not history.holds_after(fact, event.at - 1) {
+        fail :unmet_need(event.at, event.cause, fact)
+      }
     }
   }
 }
 
 // Nothing changes between events, so the goal is first reached at one of them, or at tick 0.
-fn Timeline.finish(self, goal: [Fact], last_tick: Tick) -> Tick? {
-  proved require @has_every_end()
+fn Timeline.finish(self, history: History, goal: [Fact], last_tick: Tick) -> Tick? {
+  proved require @has_every_end() and history.is_of(self)
 
   claim if result is some(finish) {
     finish <= last_tick and @first_reaches(goal, finish)
@@ -268,11 +254,11 @@ fn Timeline.finish(self, goal: [Fact], last_tick: Tick) -> Tick? {
     every tick in 0..=last_tick { not @reaches(goal, tick) }
   }
 
-  if @is_done(goal, 0) { return 0 }
+  if @is_done(history, goal, 0) { return 0 }
 
   var first = last_tick + 1
   for event in @events {
-    if event.at < first and @is_done(goal, event.at) { first = event.at }
+    if event.at < first and @is_done(history, goal, event.at) { first = event.at }
   }
 
   prove every tick in 0..first { not @reaches(goal, tick) } by {
@@ -282,8 +268,9 @@ fn Timeline.finish(self, goal: [Fact], last_tick: Tick) -> Tick? {
   if first <= last_tick { first } else { none }
 }
 
-fn Timeline.is_done(self, goal: [Fact], tick: Int) -> Bool {
+fn Timeline.is_done(self, history: History, goal: [Fact], tick: Int) -> Bool {
+  proved require history.is_of(self)
   claim result == @reaches(goal, tick)
 
-  @spans.all(span => span.end() <= tick) and goal.all(fact => @holds_after(fact, tick))
+  @spans.all(span => span.end() <= tick) and goal.all(fact => history.holds_after(fact, tick))
 }

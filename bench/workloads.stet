@@ -70,7 +70,12 @@ pub fn shifts(days: Size) -> Problem {
 pub fn awaiting_truck(jobs: Size, days: Size) -> Problem {
   actions = numbered("job", jobs).map(name => job(name, 10, "machine free", ["on shift"]))
   outside_events = calendar(0, days - 1) + [OutsideEvent { at: 1440 * days, adds: ["truck"] }]
-  Problem { initial: ["machine free"], actions, outside_events, goal: all_done(actions) + ["truck"] }
+  Problem {
+    initial: ["machine free"],
+    actions,
+    outside_events,
+    goal: all_done(actions) + ["truck"],
+  }
 }
 
 // Each order is due at a different tick, and they only fit if the last is done first.
