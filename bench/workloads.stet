@@ -65,6 +65,19 @@ pub fn shifts(days: Size) -> Problem {
   Problem { initial: ["crew"], actions, outside_events, goal: all_done(actions) }
 }
 
+// A chore for each day's shift, which can't be done before that day.
+pub fn daily_chores(days: Size) -> Problem {
+  actions = List.filled_by(days, day => Action {
+    name: "chore {day}",
+    duration: 60,
+    throughout: ["on shift"],
+    at_end: Endpoint { adds: ["chore {day} done"] },
+    earliest_start: 1440 * day,
+  })
+
+  Problem { actions, outside_events: calendar(0, days - 1), goal: all_done(actions) }
+}
+
 // Jobs take turns on one machine, during shifts. The goal's last fact is a truck, which comes when
 // the calendar is over.
 pub fn awaiting_truck(jobs: Size, days: Size) -> Problem {
@@ -213,6 +226,21 @@ pub fn classic_shop() -> Problem {
   }
 
   problem
+}
+
+pub fn all_due(take problem: Problem, due: Tick) -> Problem {
+  for edit action in problem.actions { action.due = due }
+  problem
+}
+
+// Puts problems that have no deadline into one.
+pub fn joined(problems: [Problem]) -> Problem {
+  Problem {
+    initial: problems.flat_map(problem => problem.initial),
+    actions: problems.flat_map(problem => problem.actions),
+    outside_events: problems.flat_map(problem => problem.outside_events),
+    goal: problems.flat_map(problem => problem.goal),
+  }
 }
 
 // Makes every action need the shift, which is on to begin with.

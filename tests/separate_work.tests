@@ -1,7 +1,8 @@
 // Work that has nothing to do with the rest shouldn't make the rest any harder to plan.
 
-import overlap { Length, OutsideEvent, Problem }
+import overlap { Length, OutsideEvent, Problem, Tick }
 import random
+import ../bench/workloads { all_due, classic_shop, daily_chores, joined }
 import ./model { Change, Facts, World, random_world }
 import ./planting { planted_world }
 import ./rewording { jumbled }
@@ -33,6 +34,19 @@ test "chores don't hide that a job has to start a little later" {
   }
 
   expect overlap.find_plan(with_chores(problem), max_states: 1000).finish == 7
+}
+
+// Apart, they take under 1,800 states.
+test "a tight shop and a year of chores get a plan together" {
+  set_time_limit(120s)
+  due: Tick = each(600, 590)
+  shop = all_due(classic_shop(), due)
+  problem = each(joined([shop, daily_chores(365)]), joined([daily_chores(365), shop]))
+  plan = overlap.find_plan(problem, max_states: 2000)
+  expect plan.steps.size == 401 and plan.finish == 524_761
+  expect plan.steps.all(step => step.action.starts_with("chore") or step.end <= due)
+  expect overlap.replay(problem, plan.runs()) == 524_761
+  expect overlap.find_shortest_plan(problem, 2000, tolerance: 1000).plan.finish == 524_761
 }
 
 test "a problem is still settled, one way or the other, beside a dozen chores" {
