@@ -14,3 +14,8 @@ fn processor_time() -> Duration {
   :ok(user, system, _) = Process.resource_usage() else panic("a process can measure itself")
   Duration.from_ms((user + system) / 1000)
 }
+
+pub fn peak_megabytes() -> Int {
+  :ok(_, _, bytes) = Process.resource_usage() else panic("a process can measure itself")
+  bytes / 1_000_000
+}

@@ -65,6 +65,21 @@ pub fn shifts(days: Size) -> Problem {
   Problem { initial: ["crew"], actions, outside_events, goal: all_done(actions) }
 }
 
+// Jobs that need nothing, so they can all run at once.
+pub fn loose_jobs(jobs: Size) -> Problem {
+  actions = numbered("job", jobs)
+    .map(name => Action { name, duration: 10, at_end: Endpoint { adds: ["{name} done"] } })
+  Problem { actions, goal: all_done(actions) }
+}
+
+pub fn busy_machines(machines: Size, jobs_each: Size) -> Problem {
+  initial = numbered("machine", machines)
+  actions = initial.flat_map(
+    machine => numbered("{machine}, job", jobs_each).map(name => job(name, 10, machine))
+  )
+  Problem { initial, actions, goal: all_done(actions) }
+}
+
 // A chore for each day's shift, which can't be done before that day.
 pub fn daily_chores(days: Size) -> Problem {
   actions = List.filled_by(days, day => Action {
@@ -277,7 +292,12 @@ fn rename(edit facts: List<Fact>, prefix: Str) { facts = facts.map(fact => "{pre
 // Makes every action wait for the site to be unlocked.
 pub fn after_set_up(take problem: Problem) -> Problem {
   for edit action in problem.actions { action.at_start.needs.push("unlocked") }
-  problem.actions.push(Action { name: "unlock", duration: 5, at_end: Endpoint { adds: ["unlocked"] } })
+  problem.actions.push(Action {
+    name: "unlock",
+    duration: 5,
+    at_end: Endpoint { adds: ["unlocked"] },
+  })
+
   problem
 }
 
