@@ -1,9 +1,12 @@
 // Checks that thousands of separate pieces of work take little memory. Only a built program shows
 // that.
 
-import overlap { Plan, Problem }
+import overlap { OutsideEvent, Plan, Problem }
+import random
 import ../bench/measuring
-import ../bench/workloads { busy_machines, loose_jobs }
+import ../bench/workloads {
+  after_set_up, busy_machines, calendar, daily_chores, loose_jobs, on_shift,
+}
 
 data TooCostly { title: Text, took: Duration, megabytes: Int }
 data WrongPlan { title: Text }
@@ -18,7 +21,30 @@ fn check(title: Str, problem: Problem, is_right: fn(Plan) -> Bool) {
   if took > 10s or megabytes >= 500 { fail TooCostly { title, took, megabytes } }
 }
 
+// Each kind of work has about 3,000 steps. If they were searched as one, they'd take gigabytes.
+fn check_kinds() {
+  shifts = Problem { ..on_shift(loose_jobs(3000)), outside_events: calendar(0, 364) }
+  truck = Problem { outside_events: [OutsideEvent { at: 100, adds: ["truck"] }], goal: ["truck"] }
+  kinds = [
+    ("jobs on shift", shifts),
+    ("jobs and a truck", workloads.joined([loose_jobs(3000), truck])),
+    ("jobs with deliveries", workloads.with_deliveries(loose_jobs(3000))),
+    ("daily chores", daily_chores(3000)),
+    ("cellars", workloads.side_by_side(List.filled(1000, workloads.cellar(1, 2)))),
+  ]
+
+  var rng = random.new(1)
+  for (title, work) in kinds {
+    for has_set_up in [false, true] {
+      var problem = if has_set_up { after_set_up(work) } else { copy work }
+      rng.shuffle(edit problem.actions)
+      check("{title}, set-up: {has_set_up}", problem, plan => plan.steps.size >= 3000)
+    }
+  }
+}
+
 fn main() {
+  check_kinds()
   check(
     "200 machines",
     busy_machines(200, 20),
