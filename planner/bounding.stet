@@ -38,7 +38,7 @@ pub fn last_chance(problem: Problem, deadline: Tick) -> Tick {
 }
 
 // Whether a machine has too much work, or a chain of steps is too long.
-fn is_plainly_impossible(task: Task) -> Bool {
+pub fn is_plainly_impossible(task: Task) -> Bool {
   if machines.is_any_overbooked(task) { return true }
 
   gates = Gates.new(task)

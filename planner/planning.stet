@@ -3,6 +3,8 @@
 import bitset { BitSet }
 import ../problems { OutsideEvent, Problem }
 import ../replaying { Flaw, Run }
+import ./batching
+import ./bounding
 import ./machines
 import ./numbering { EventId, Task }
 import ./scheduling { Schedule }
@@ -10,40 +12,72 @@ import ./search { Budget, NoPlan }
 import ./splitting { Group, Piece, Split }
 import ./trimming
 
-// A search tries every mix of unrelated work before it takes back a mistake, so separate parts are
-// best planned separately. But each part then has to wait through the outside events by itself, so
-// we first see whether the whole is easy.
+// A search tries every mix of unrelated work before it takes back a mistake, and each of its states
+// costs time and memory for all of that work. So separate parts are planned separately.
 pub fn find_runs(given: Problem, edit budget: Budget) -> List<Run> fails NoPlan {
   claim budget.follows(old budget)
 
   problem = given.without_idle_events()
   task = Task.new(problem)
-  if machines.is_any_overbooked(task) { fail :impossible }
-
   split = Split.new(problem)
   if split.piece_count() > 1 {
-    if search.try_briefly(task, edit budget) is some(sequence) { return runs_of(task, sequence) }
+    // A hard part mustn't use up the states before we get to one that plainly can't be done.
+    if bounding.is_plainly_impossible(task) { fail :impossible }
 
     var runs = List<Run>()
-    for group in split.groups {
-      runs.append(plan_in_pieces(problem, split, group, edit budget))
+    for batch in batching.batches(split, split.groups.map(group => group.actions)) {
+      runs.append(plan_groups(split, batch.map(index => split.groups[index]), edit budget))
     }
 
     if reach_goal_together(problem, runs) { return runs }
+  } else if machines.is_any_overbooked(task) {
+    fail :impossible
   }
 
   runs_of(task, search.find_sequence(task, edit budget))
 }
 
+// If a batch isn't easy, it's halved, which soon leaves its hard groups by themselves.
+fn plan_groups(split: Split, groups: [Group], edit budget: Budget) -> List<Run> fails NoPlan {
+  claim budget.follows(old budget)
+
+  if groups is [group] { return plan_group(split, group, edit budget) }
+  if try_briefly(split.part_for(groups.flat_map(group => group.actions)), edit budget)
+      is some(runs) {
+    return runs
+  }
+
+  half = batching.middle(groups.map(group => group.actions.size))
+  first_runs = plan_groups(split, groups[..half], edit budget)
+  first_runs + plan_groups(split, groups[half..], edit budget)
+}
+
+// It can take many rounds for pieces to agree on a set-up, so we first see whether the whole is
+// easy.
+fn plan_group(split: Split, group: Group, edit budget: Budget) -> List<Run> fails NoPlan {
+  claim budget.follows(old budget)
+
+  if group.pieces.size > 1
+      and try_briefly(split.part_for(group.actions), edit budget) is some(runs) {
+    return runs
+  }
+
+  plan_in_pieces(split, group, edit budget)
+}
+
+fn try_briefly(part: Problem, edit budget: Budget) -> List<Run>? fails NoPlan {
+  task = Task.new(part)
+  runs_of(task, try search.try_briefly(task, edit budget))
+}
+
 // The first piece to need a set-up plans it, and the others fit in around it. Those that can't
 // become leaders, which are planned first, and together. At worst, that comes to the whole group.
-fn plan_in_pieces(problem: Problem, split: Split, group: Group, edit budget: Budget) -> List<Run>
-    fails NoPlan {
+fn plan_in_pieces(split: Split, group: Group, edit budget: Budget) -> List<Run> fails NoPlan {
   claim budget.follows(old budget)
 
   var leaders = BitSet.new()
   loop {
-    var draft = Draft { problem, split, group }
+    var draft = Draft { split, group }
     _ = draft.add(leaders, edit budget)
     misfit =
       group.pieces.first_where(piece => not draft.add(piece, edit budget)) else return draft.runs
@@ -53,7 +87,6 @@ fn plan_in_pieces(problem: Problem, split: Split, group: Group, edit budget: Bud
 
 // A plan for some of a group's pieces.
 type Draft {
-  problem: read Problem,
   split: read Split,
   group: read Group,
   planned: BitSet = BitSet.new(),
@@ -75,16 +108,15 @@ fn Draft.add(edit self, piece: Piece, edit budget: Budget) -> Bool fails NoPlan 
 }
 
 fn Draft.plan_afresh(self, piece: Piece, edit budget: Budget) -> List<Run> fails NoPlan {
-  task = Task.new(@split.part_for(@problem, @group.actions_in(piece)))
+  task = Task.new(@split.part_for(@group.actions_in(piece)))
   runs_of(task, search.find_sequence(task, edit budget))
 }
 
 // To the rest of the piece, the set-up's runs are like outside events.
 fn Draft.fit(self, piece: Piece, edit budget: Budget) -> List<Run>? fails NoPlan {
-  var rest = piece, given = copy @problem
+  var rest = piece
   rest.remove_all(@planned)
-  given.outside_events.append(@events_in(piece))
-  task = Task.new(@split.part_for(given, @group.actions_in(rest)))
+  task = Task.new(@split.part_for(@group.actions_in(rest), @events_in(piece)))
   if search.try_within(task, patience * task.events.size, edit budget) is some(sequence) {
     return runs_of(task, sequence)
   }

@@ -10,7 +10,7 @@ fn runs_in_pieces(problem: Problem) -> List<Run>? {
   split = Split.new(problem)
   var budget = Budget { limit: none }
   runs = split.groups.flat_map(
-    group => plan_in_pieces(problem, split, group, edit budget)
+    group => plan_in_pieces(split, group, edit budget)
   ) catch :impossible {
     return none
   }

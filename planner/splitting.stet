@@ -3,14 +3,19 @@
 
 import bitset { BitSet }
 import graph { Graph, UnionFind }
-import ../problems { Action, Fact, OutsideEvent, Problem }
+import ../problems { Action, Fact, OutsideEvent, Problem, Tick }
 import ./numbering
 
 pub data Split {
   // No action changes a fact that an action in another group needs or changes.
   groups: List<Group>,
-  // The goal's facts that no action changes.
+  // The goal's facts that every part has to allow for, since no action changes them.
   common_goal: List<Fact>,
+  // The rest of the problem, by fact, so that finding one part doesn't go through all the others.
+  initial: Set<Fact>,
+  goal: Set<Fact>,
+  outside_changes: Map<Fact, List<OutsideEvent>>,
+  deadline: Tick?,
 }
 
 // Some of a group's actions, by position. A piece has every action that changes a fact which it
@@ -39,10 +44,37 @@ pub fn Split.new(problem: Problem) -> Split {
 
   var groups = Map<Size, List<Action>>()
   for index, action in actions { groups.get_or_insert(linked.find(index), []).push(action) }
+
+  // Unless outside events can undo the goal, no part has to wait for what they add to it.
+  goal = Set.of(problem.goal)
+  outside_changes = changes_by_fact(problem.outside_events)
+  is_lasting = problem.outside_events.all(event => not event.removes.any(fact => goal.has(fact)))
   Split {
     groups: groups.values().map(group => Group { actions: group, pieces: pieces_of(group) }),
-    common_goal: problem.goal.filter(fact => not changers.has(fact)),
+    common_goal: problem.goal.filter(
+      fact => not changers.has(fact) and not (is_lasting and outside_changes.has(fact))
+    ),
+    initial: Set.of(problem.initial),
+    goal,
+    outside_changes,
+    deadline: problem.deadline,
   }
+}
+
+// Each of the events that result changes just that fact.
+fn changes_by_fact(events: [OutsideEvent]) -> Map<Fact, List<OutsideEvent>> {
+  var changes = Map<Fact, List<OutsideEvent>>()
+  for event in events {
+    for fact in event.adds {
+      changes.get_or_insert(fact, []).push(OutsideEvent { at: event.at, adds: [fact] })
+    }
+
+    for fact in event.removes {
+      changes.get_or_insert(fact, []).push(OutsideEvent { at: event.at, removes: [fact] })
+    }
+  }
+
+  changes
 }
 
 // Returns the smallest pieces that cover the actions, with none inside another.
@@ -89,21 +121,27 @@ fn ties_between(actions: [Action]) -> Graph {
 
 pub fn Split.piece_count(self) -> Int { @groups.sum(group => group.pieces.size) }
 
-// Returns the problem as these actions see it. If they're a piece, or several, and that has no
-// plan, then the whole has none.
-pub fn Split.part_for(self, problem: Problem, actions: [Action]) -> Problem {
-  facts = Set.of(actions.flat_map(action => action.facts()) + @common_goal)
-  outside_events = problem.outside_events.map(event => OutsideEvent {
-    at: event.at,
-    adds: event.adds.filter(fact => facts.has(fact)),
-    removes: event.removes.filter(fact => facts.has(fact)),
-  })
+// The facts that matter to these actions, each listed once.
+pub fn Split.facts_for(self, actions: [Action]) -> List<Fact> {
+  Set.of(actions.flat_map(action => action.facts()) + @common_goal).keys()
+}
+
+// Returns the problem as these actions see it, with any events that are `given` on top of its own.
+// If they're a piece, or several, and that has no plan with none given, then the whole has none.
+pub fn Split.part_for(self, actions: [Action], given: [OutsideEvent] = []) -> Problem {
+  facts = @facts_for(actions)
+  var outside_events = List<OutsideEvent>()
+  given_changes = changes_by_fact(given)
+  for fact in facts {
+    if @outside_changes.get(fact) is some(events) { outside_events.extend(events) }
+    if given_changes.get(fact) is some(events) { outside_events.extend(events) }
+  }
 
   Problem {
-    initial: problem.initial.filter(fact => facts.has(fact)),
+    initial: facts.filter(fact => @initial.has(fact)),
     actions,
-    outside_events: outside_events.filter(event => event.adds.size + event.removes.size > 0),
-    goal: problem.goal.filter(fact => facts.has(fact)),
-    deadline: problem.deadline,
+    outside_events,
+    goal: facts.filter(fact => @goal.has(fact)),
+    deadline: @deadline,
   }
 }

@@ -2,11 +2,11 @@
 
 import overlap { Length, OutsideEvent, Problem, Tick }
 import random
-import ../bench/workloads { all_due, classic_shop, daily_chores, joined }
+import ../bench/workloads { all_due, classic_shop, daily_chores, joined, on_shift, with_deliveries }
 import ./model { Change, Facts, World, random_world }
 import ./planting { planted_world }
 import ./rewording { jumbled }
-import ./samples { job }
+import ./samples { job, workshop }
 
 // Adds some jobs to the goal. They all need a fact, which no action changes.
 fn with_chores(take problem: Problem, count: Size = 12, duration: Length = 1) -> Problem {
@@ -47,6 +47,24 @@ test "a tight shop and a year of chores get a plan together" {
   expect plan.steps.all(step => step.action.starts_with("chore") or step.end <= due)
   expect overlap.replay(problem, plan.runs()) == 524_761
   expect overlap.find_shortest_plan(problem, 2000, tolerance: 1000).plan.finish == 524_761
+}
+
+// If each chore waited by itself, they would take over 20,000 states.
+test "they still get one if the shop needs the chores' shifts" {
+  set_time_limit(120s)
+  shop = on_shift(all_due(classic_shop(), 590))
+  var chores = with_deliveries(daily_chores(150))
+  for edit event in chores.outside_events { event.at += 60 }
+
+  plan = overlap.find_plan(each(joined([shop, chores]), joined([chores, shop])), max_states: 5000)
+  expect plan.steps.size == 186 and plan.finish == 215_221
+}
+
+test "hard work doesn't hide a job that plainly can't be done" {
+  var problem = workshop(9, 3, 31)
+  problem.actions.push(each(job("cure", 32), job("cure", 1, ["oven"])))
+  problem.goal.push("cure done")
+  expect overlap.find_plan(problem, max_states: 1) fails :impossible
 }
 
 test "a problem is still settled, one way or the other, beside a dozen chores" {

@@ -1,0 +1,68 @@
+// Decides which separate shares of the work to try together.
+//
+// A search takes a state for each outside event that it waits through, so a year of chores would be
+// costly if each waited through the calendar by itself. Shares that wait for nothing in common gain
+// nothing from being together.
+
+import graph { UnionFind }
+import ../problems { Action, Fact }
+import ./splitting { Split }
+
+// Some shares, by position.
+pub type Batch = List<Size>
+
+// Each share is some actions, and goes in one batch.
+pub fn batches(split: Split, shares: [List<Action>]) -> List<Batch> {
+  var found = List<Batch>()
+  for companions in waiting_together(split, shares) {
+    var batch = Batch(), action_count = 0
+    for index in companions {
+      action_count += shares[index].size
+      if not batch.is_empty() and action_count > room_for(split, shares[index]) {
+        found.push(replace(edit batch, []))
+        action_count = shares[index].size
+      }
+
+      batch.push(index)
+    }
+
+    found.push(batch)
+  }
+
+  found
+}
+
+// Puts the shares together if outside events change a fact that they have in common.
+fn waiting_together(split: Split, shares: [List<Action>]) -> List<Batch> {
+  var first_to_wait = Map<Fact, Size>(), linked = UnionFind.new()
+  for index, actions in shares {
+    for fact in split.facts_for(actions).filter(fact => split.outside_changes.has(fact)) {
+      _ = linked.union(index, first_to_wait.get_or_insert(fact, index))
+    }
+  }
+
+  List.filled_by(shares.size, index => Size(index)).group_by(index => linked.find(index)).values()
+}
+
+// The most actions for a batch that these are to join. Once it has as many as the outside events
+// that they could wait through, waiting is only a small part of its cost.
+fn room_for(split: Split, actions: [Action]) -> Int {
+  split.facts_for(actions).sum(fact => split.outside_changes.get(fact)?.size else 0)
+}
+
+// Returns where to cut a batch that isn't easy, given its shares' sizes. The large ones are the
+// likeliest to be hard, so they weigh much more, and are soon by themselves.
+pub fn middle(sizes: [Int]) -> Size {
+  require sizes.size >= 2
+  claim 1 <= result < sizes.size
+
+  weights = sizes.map(size => size * size)
+  var before = 0, after = weights.sum()
+  for cut in 1..sizes.size - 1 {
+    before += weights[cut - 1]
+    after -= weights[cut - 1]
+    if before + weights[cut] >= after { return cut }
+  }
+
+  sizes.size - 1
+}
