@@ -134,7 +134,7 @@ You can pass one calendar with every problem. An outside event that's after the 
 ## Speed
 `find_shortest_plan` does what `find_plan` does, and then tries earlier deadlines. On all but small or plain problems it uses every state that it's allowed. 100,000 take 2 s for a shop of 36 actions, 7 s for a foundry of 91, and about a minute for a shop of 1,000. Ruling out a shorter plan is the hard part, and takes a few times the states that `find_plan` would need for that one deadline. So six tangled actions can be too many for the default limit, and with no limit, a shop of 16 actions that may each be repeated took three minutes. A tolerance can save most of that work. The rest of this section is about `find_plan`, and so about each try too.
 
-In bench/main.stet, a job shop of 1,000 actions takes about a second, as do 1,000 jobs with a window each, and choosing 150 delivery steps from 4,000 actions takes about four. Time grows at least with the square of the number of events, so waiting through 1,000 outside events takes 0.1 s, and 10,000 take 15 s. Those that come after the finish cost less, but 70,000 still take half a minute. It grows with the cube of the number of actions that run at once, so 100 pours with a valve each take under a second, and 200 take four.
+In bench/main.stet, a job shop of 1,000 actions takes about a second, as do 1,000 jobs with a window each, and choosing 150 delivery steps from 4,000 actions takes about four. Time grows at least with the square of the number of events, so waiting through 1,000 outside events takes 0.1 s, and 10,000 take 15 s. Those that come after the finish cost less, but 70,000 still take half a minute, unless they're after the deadline or nothing names their facts. Within one piece of work, time grows with the cube of the number of actions that run at once.
 
 Giving a plan its times and slack takes no states, so `max_states` hardly limits it. If the steps all affect each other, both time and memory grow with the square of their number: 2,000 take 2 s and half a gigabyte.
 
@@ -145,7 +145,9 @@ Planning is exponential at worst, which is why there's `max_states`. A state usu
 
 A plainly overbooked machine is `:impossible` at once, however many jobs it has. That's a machine written as above, whose fact nothing else adds. Its jobs count if each is the only way to get a fact that isn't initial, and that's needed by the goal or by another such job. It's overbooked if their durations, with a tick between each and the next, come to more than the deadline. It's also overbooked if those that have to run between two ticks, because of their windows, the due ticks of jobs that wait for them or the deadline, come to more than the time between them. Crews, and other tight deadlines, may still give up.
 
-Pieces of work are planned one at a time if they share no changing facts, or only a set-up, whose facts no action removes. So thirty chores that need the site unlocked don't make the rest any harder. Pieces are searched together if they can't agree on one way to do the set-up, if a later action needs them both, or if an outside event undoes one's goal before another is done.
+Pieces of work are planned one at a time if they share no changing facts, or only a set-up, whose facts no action removes. So thirty chores that need the site unlocked don't make the rest any harder, and problems that share no facts take about as many states together as apart. Pieces that wait for the same outside events are tried in batches of up to 500 actions, which share the wait. Memory grows about in step with the number of pieces, though time still grows with its square: 6,000 jobs that share nothing take a second or two and 20 MB, and ten years of daily chores take 10 s and 75 MB.
+
+Pieces are searched together if they can't agree on one way to do the set-up, if a later action needs them both, or if an outside event undoes one's goal before another is done. A set-up and all its pieces are also tried as one if they come to 500 actions or fewer, if one piece has half of the actions, or if the pieces take many states apart. Memory then grows with the square of the actions: 2,000 take half a gigabyte.
 
 ## What's proved and what's tested
 **Proved**, for calls that return:
@@ -169,6 +171,7 @@ Nothing else is proved about the search, or about how its answer becomes start t
   - Problems of up to 16 actions and 32 facts are built around a known plan, and must never be called impossible, though the search may give up. Small ones must still be solved when their times are stretched almost to 2^60.
   - Small problems must still be solved beside a very long job, or a very late outside event, earliest start or due tick, and get the right answer beside a dozen unrelated jobs.
   - Pieces that share a set-up are compared with the model too. Thirty chores after a set-up must get the same answer as two.
+  - Chores that wait for the same outside events are compared with the model too. Random problems that share no facts must take at most a quarter more states together than apart, and test/separate_memory.stet measures the memory for thousands of pieces.
   - Random rush orders, among 30 to 60 other jobs, must be planned in three states for each action.
   - The rule for an overbooked machine is tried a tick either side of its limit, and compared with the model on problems that just miss its conditions.
   - Anything larger is tested by examples alone.

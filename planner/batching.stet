@@ -6,17 +6,21 @@
 
 import graph { UnionFind }
 import ../problems { Action, Fact }
-import ./splitting { Split }
+import ./splitting { Split, first_start }
+
+// A search's time and memory grow with the square of its actions. This many take about 50 MB.
+pub const most_actions = 500
 
 // Some shares, by position.
 pub type Batch = List<Size>
 
-// Each share is some actions, and goes in one batch.
+// Each share is some actions, and goes in one batch with others that begin at about the same time.
+// As far as they can, the batches keep the shares in order.
 pub fn batches(split: Split, shares: [List<Action>]) -> List<Batch> {
   var found = List<Batch>()
   for companions in waiting_together(split, shares) {
     var batch = Batch(), action_count = 0
-    for index in companions {
+    for index in companions.sorted_by(index => first_start(shares[index])) {
       action_count += shares[index].size
       if not batch.is_empty() and action_count > room_for(split, shares[index]) {
         found.push(replace(edit batch, []))
@@ -29,7 +33,7 @@ pub fn batches(split: Split, shares: [List<Action>]) -> List<Batch> {
     found.push(batch)
   }
 
-  found
+  found.map(batch => batch.sorted()).sorted_by(batch => batch[batch.size - 1])
 }
 
 // Puts the shares together if outside events change a fact that they have in common.
@@ -47,7 +51,8 @@ fn waiting_together(split: Split, shares: [List<Action>]) -> List<Batch> {
 // The most actions for a batch that these are to join. Once it has as many as the outside events
 // that they could wait through, waiting is only a small part of its cost.
 fn room_for(split: Split, actions: [Action]) -> Int {
-  split.facts_for(actions).sum(fact => split.outside_changes.get(fact)?.size else 0)
+  waits = split.facts_for(actions).sum(fact => split.outside_changes.get(fact)?.size else 0)
+  min(waits, most_actions)
 }
 
 // Returns where to cut a batch that isn't easy, given its shares' sizes. The large ones are the

@@ -38,31 +38,53 @@ pub fn find_runs(given: Problem, edit budget: Budget) -> List<Run> fails NoPlan 
 }
 
 // If a batch isn't easy, it's halved, which soon leaves its hard groups by themselves.
+// allow(may-not-terminate): both halves are smaller, and a batch has at most a few hundred groups.
 fn plan_groups(split: Split, groups: [Group], edit budget: Budget) -> List<Run> fails NoPlan {
   claim budget.follows(old budget)
 
   if groups is [group] { return plan_group(split, group, edit budget) }
-  if try_briefly(split.part_for(groups.flat_map(group => group.actions)), edit budget)
-      is some(runs) {
-    return runs
-  }
+
+  together = split.part_for(groups.flat_map(group => group.actions))
+  if try_briefly(together, edit budget) is some(runs) { return runs }
 
   half = batching.middle(groups.map(group => group.actions.size))
   first_runs = plan_groups(split, groups[..half], edit budget)
   first_runs + plan_groups(split, groups[half..], edit budget)
 }
 
-// It can take many rounds for pieces to agree on a set-up, so we first see whether the whole is
-// easy.
+// It can take many rounds for pieces to agree on a set-up, so we see whether the whole group is
+// easy. That takes too much memory if it's a large group of small pieces, so those get a try first.
 fn plan_group(split: Split, group: Group, edit budget: Budget) -> List<Run> fails NoPlan {
   claim budget.follows(old budget)
 
-  if group.pieces.size > 1
-      and try_briefly(split.part_for(group.actions), edit budget) is some(runs) {
-    return runs
+  if group.pieces.size == 1 { return plan_in_pieces(split, group, edit budget) }
+
+  whole = split.part_for(group.actions)
+  is_scattered = group.actions.size > batching.most_actions
+    and group.pieces.all(piece => 2 * piece.count() < group.actions.size)
+
+  if is_scattered {
+    states = patience * (2 * whole.actions.size + whole.outside_events.size)
+    if try_in_pieces(split, group, states, edit budget) is some(runs) { return runs }
   }
 
-  plan_in_pieces(split, group, edit budget)
+  try_briefly(whole, edit budget) else plan_in_pieces(split, group, edit budget)
+}
+
+// Returns none if that takes more than this many states.
+fn try_in_pieces(split: Split, group: Group, states: Size, edit budget: Budget) -> List<Run>?
+    fails NoPlan {
+  claim budget.follows(old budget)
+
+  var share = budget.share(states), is_impossible = false
+  runs = some(plan_in_pieces(split, group, edit share)) catch reason {
+    is_impossible = reason is :impossible
+    none
+  }
+
+  budget.spent = share.spent
+  if is_impossible { fail :impossible }
+  runs
 }
 
 fn try_briefly(part: Problem, edit budget: Budget) -> List<Run>? fails NoPlan {
@@ -75,13 +97,17 @@ fn try_briefly(part: Problem, edit budget: Budget) -> List<Run>? fails NoPlan {
 fn plan_in_pieces(split: Split, group: Group, edit budget: Budget) -> List<Run> fails NoPlan {
   claim budget.follows(old budget)
 
+  batches = batching.batches(split, group.shares())
   var leaders = BitSet.new()
   loop {
-    var draft = Draft { split, group }
+    var draft = Draft { split, group }, misfit: Size? = none
     _ = draft.add(leaders, edit budget)
-    misfit =
-      group.pieces.first_where(piece => not draft.add(piece, edit budget)) else return draft.runs
-    leaders.add_all(misfit)
+    for batch in batches {
+      misfit = draft.add_batch(batch, edit budget)
+      if misfit is not none { break }
+    }
+
+    leaders.add_all(group.pieces[misfit else return draft.runs])
   }
 }
 
@@ -91,6 +117,29 @@ type Draft {
   group: read Group,
   planned: BitSet = BitSet.new(),
   runs: List<Run> = [],
+}
+
+// Adds the pieces together if that's easy, and otherwise by halves. Returns the first that doesn't
+// fit.
+// allow(may-not-terminate): as in `plan_groups`.
+fn Draft.add_batch(edit self, batch: [Size], edit budget: Budget) -> Size? fails NoPlan {
+  claim budget.follows(old budget)
+
+  if batch is [index] {
+    return if @add(@group.pieces[index], edit budget) { none } else { index }
+  }
+
+  var pieces = BitSet.new()
+  for index in batch { pieces.add_all(@group.pieces[index]) }
+  found = try_briefly(@rest_of(pieces), edit budget) catch :impossible { none }
+  if found is some(runs) {
+    @runs.append(runs)
+    @planned.add_all(pieces)
+    return none
+  }
+
+  half = batching.middle(batch.map(index => @group.pieces[index].count()))
+  @add_batch(batch[..half], edit budget) else @add_batch(batch[half..], edit budget)
 }
 
 // Returns false if the piece doesn't seem to fit with the set-up as it's been planned.
@@ -113,10 +162,12 @@ fn Draft.plan_afresh(self, piece: Piece, edit budget: Budget) -> List<Run> fails
 }
 
 // To the rest of the piece, the set-up's runs are like outside events.
+fn Draft.rest_of(self, piece: Piece) -> Problem {
+  @split.part_for(@group.actions_in(splitting.without(piece, @planned)), @events_in(piece))
+}
+
 fn Draft.fit(self, piece: Piece, edit budget: Budget) -> List<Run>? fails NoPlan {
-  var rest = piece
-  rest.remove_all(@planned)
-  task = Task.new(@split.part_for(@group.actions_in(rest), @events_in(piece)))
+  task = Task.new(@rest_of(piece))
   if search.try_within(task, patience * task.events.size, edit budget) is some(sequence) {
     return runs_of(task, sequence)
   }
@@ -128,7 +179,7 @@ fn Draft.fit(self, piece: Piece, edit budget: Budget) -> List<Run>? fails NoPlan
 }
 
 // It can take far longer to rule out a fit than to plan another set-up. So we try only this many
-// times the states that a fit should take.
+// times the states that a fit, or a group's pieces, should take.
 const patience = 4
 
 // Returns what the piece's actions add, in the runs so far. They remove nothing that the rest uses.

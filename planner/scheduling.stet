@@ -13,12 +13,7 @@ data Occurrence { event: EventId, run: Size?, offset: Tick }
 
 pub fn Schedule.new(task: Task, sequence: [EventId]) -> Schedule {
   var schedule = Schedule {}, occurrences = List<Occurrence>()
-
-  // The outside events that the sequence didn't get to will still happen.
-  var whole = copy sequence
-  for id in task.first_outside()..task.events.size { whole.push_unique(id) }
-
-  for id in whole {
+  for id in sequence {
     occurrence = schedule.add(task, id)
     for earlier in occurrences {
       if interfere(task.events[earlier.event], task.events[id]) {

@@ -29,6 +29,22 @@ pub fn Group.actions_in(self, piece: Piece) -> List<Action> {
   piece.list().map(index => @actions[index])
 }
 
+// Returns each piece's actions, leaving out those that are in an earlier piece.
+pub fn Group.shares(self) -> List<List<Action>> {
+  var shares = List<List<Action>>(), covered = BitSet.new()
+  for piece in @pieces {
+    shares.push(@actions_in(without(piece, covered)))
+    covered.add_all(piece)
+  }
+
+  shares
+}
+
+pub fn without(take piece: Piece, others: Piece) -> Piece {
+  piece.remove_all(others)
+  piece
+}
+
 pub fn Split.new(problem: Problem) -> Split {
   actions = numbering.useful_actions(problem)
   var changers = Map<Fact, Size>(), linked = UnionFind.new()
@@ -129,19 +145,31 @@ pub fn Split.facts_for(self, actions: [Action]) -> List<Fact> {
 // Returns the problem as these actions see it, with any events that are `given` on top of its own.
 // If they're a piece, or several, and that has no plan with none given, then the whole has none.
 pub fn Split.part_for(self, actions: [Action], given: [OutsideEvent] = []) -> Problem {
-  facts = @facts_for(actions)
-  var outside_events = List<OutsideEvent>()
   given_changes = changes_by_fact(given)
-  for fact in facts {
-    if @outside_changes.get(fact) is some(events) { outside_events.extend(events) }
-    if given_changes.get(fact) is some(events) { outside_events.extend(events) }
+  begins = first_start(actions)
+  var part = Problem { actions, goal: [], deadline: @deadline }
+  for fact in @facts_for(actions) {
+    var changes = List<OutsideEvent>(), is_initial = @initial.has(fact)
+    if @outside_changes.get(fact) is some(events) { changes.extend(events) }
+    if given_changes.get(fact) is some(events) { changes.extend(events) }
+
+    if @goal.has(fact) {
+      part.goal.push(fact)
+    } else if changes.filter(event => event.at < begins).max_by(event => event.at) is some(last) {
+      // Only the actions use this fact, so they needn't wait through what happens before they
+      // begin.
+      is_initial = last.removes.is_empty()
+      changes.retain(event => event.at >= begins)
+    }
+
+    if is_initial { part.initial.push(fact) }
+    part.outside_events.append(changes)
   }
 
-  Problem {
-    initial: facts.filter(fact => @initial.has(fact)),
-    actions,
-    outside_events,
-    goal: facts.filter(fact => @goal.has(fact)),
-    deadline: @deadline,
-  }
+  part
+}
+
+// None of the actions can start before this tick.
+pub fn first_start(actions: [Action]) -> Tick {
+  actions.map(action => action.earliest_start).min() else 0
 }

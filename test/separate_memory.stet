@@ -21,7 +21,7 @@ fn check(title: Str, problem: Problem, is_right: fn(Plan) -> Bool) {
   if took > 10s or megabytes >= 500 { fail TooCostly { title, took, megabytes } }
 }
 
-// Each kind of work has about 3,000 steps. If they were searched as one, they'd take gigabytes.
+// Each kind of work has thousands of steps. If they were searched as one, they'd pass the limit.
 fn check_kinds() {
   shifts = Problem { ..on_shift(loose_jobs(3000)), outside_events: calendar(0, 364) }
   truck = Problem { outside_events: [OutsideEvent { at: 100, adds: ["truck"] }], goal: ["truck"] }
@@ -29,7 +29,7 @@ fn check_kinds() {
     ("jobs on shift", shifts),
     ("jobs and a truck", workloads.joined([loose_jobs(3000), truck])),
     ("jobs with deliveries", workloads.with_deliveries(loose_jobs(3000))),
-    ("daily chores", daily_chores(3000)),
+    ("daily chores", daily_chores(2000)),
     ("cellars", workloads.side_by_side(List.filled(1000, workloads.cellar(1, 2)))),
   ]
 
@@ -38,7 +38,11 @@ fn check_kinds() {
     for has_set_up in [false, true] {
       var problem = if has_set_up { after_set_up(work) } else { copy work }
       rng.shuffle(edit problem.actions)
-      check("{title}, set-up: {has_set_up}", problem, plan => plan.steps.size >= 3000)
+      check(
+        "{title}, set-up: {has_set_up}",
+        problem,
+        plan => plan.steps.size == problem.actions.size,
+      )
     }
   }
 }

@@ -5,6 +5,7 @@ import random { Rng }
 import ./model { World, random_world }
 import ./planting { linked_jobs, nearly_a_machine, planted_world }
 import ./rewording { jumbled, stretched }
+import ./sites { chores_on_shifts }
 import ./windowing { with_snug_windows, with_windows, worlds_with_windows }
 
 // Only about one in twenty needs a plan of several steps.
@@ -55,6 +56,15 @@ test "they agree when a machine's jobs are only needed by other jobs" (seed: u64
   var rng = random.new(seed)
   for _ in 0..20 {
     world = linked_jobs(edit rng)
+    expect_agreement(world, jumbled(world.problem(), edit rng))
+  }
+}
+
+test "they agree on separate chores that wait for the same outside events" (seed: u64) {
+  set_time_limit(120s)
+  var rng = random.new(seed)
+  for _ in 0..5 {
+    world = chores_on_shifts(edit rng)
     expect_agreement(world, jumbled(world.problem(), edit rng))
   }
 }

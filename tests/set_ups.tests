@@ -2,10 +2,11 @@
 
 import overlap { OutsideEvent, Problem, Tick }
 import random
+import ../bench/workloads { after_set_up, daily_chores, with_deliveries }
 import ./model { random_world }
 import ./planting { planted_world }
 import ./rewording { jumbled }
-import ./samples { job }
+import ./samples { job, machine_job }
 import ./sites { site }
 
 // If the weld started as soon as it could, it would end as the power is renewed, which interferes.
@@ -53,6 +54,34 @@ test "a weld that can't be done is found among thirty that each have to start la
 
   problem.actions[each(2, 16, 31)].duration = 9
   expect overlap.find_plan(problem, max_states: 2000) fails :impossible
+}
+
+test "hundreds of chores after a set-up don't hide the weld's answer either" {
+  set_time_limit(120s)
+  expect overlap.find_plan(welding(600, 10), max_states: 3000).steps.size == 602
+  expect overlap.find_plan(welding(600, 9), max_states: 3000) fails :impossible
+}
+
+test "too many chores for one search still share their wait through a calendar" {
+  set_time_limit(120s)
+  chores = each(daily_chores(600), with_deliveries(daily_chores(600)))
+  plan = overlap.find_plan(each(chores, after_set_up(chores)), max_states: 5000)
+  expect plan.finish == 599 * 1440 + 601
+}
+
+// Each piece would plan only its own set-up, and leave no room for the next one's.
+test "hundreds of pieces get a plan though their set-ups all need one machine" {
+  set_time_limit(120s)
+  var problem = Problem { initial: ["machine free"], goal: [] }
+  for i in 0..180 {
+    problem.actions.push(machine_job("cast {i}", 10))
+    for chore in ["paint {i}", "label {i}"] {
+      problem.actions.push(job(chore, 3, ["cast {i} done"]))
+      problem.goal.push("{chore} done")
+    }
+  }
+
+  expect overlap.find_plan(problem, max_states: 6000).finish == 1983
 }
 
 test "the pieces share the limit, which changes no answer except by giving up" {

@@ -33,6 +33,39 @@ pub fn site(take work: World, steps: Size, chores: Size, edit rng: Rng) -> World
   work
 }
 
+// Four chores wait for two facts that outside events change, and some for the first chore too. The
+// goal may include those facts, and outside events may undo a chore.
+pub fn chores_on_shifts(edit rng: Rng) -> World {
+  var world = World {
+    initial: Facts(rng.below(4)),
+    activities: [],
+    outside: [],
+    goal: 0,
+    deadline: none,
+  }
+
+  for i in 0..4 {
+    var chore = plain(rng.between(1, 3), first_chore << i)
+    need(edit chore, Facts(rng.below(4)), edit rng)
+    if i > 0 and rng.chance(0.4) { need(edit chore, first_chore, edit rng) }
+    if rng.chance(0.8) { chore.earliest_start = rng.below(12) }
+    world.activities.push(chore)
+    world.goal |= first_chore << i
+  }
+
+  for at in 0..16 {
+    fact: Facts = if rng.chance(0.9) { 1 << rng.below(2) } else { first_chore << rng.below(4) }
+    if rng.chance(0.3) {
+      world.outside.push((at, Change { adds: fact }))
+    } else if rng.chance(0.3) {
+      world.outside.push((at, Change { removes: fact }))
+    }
+  }
+
+  if rng.chance(0.3) { world.goal |= 1 << rng.below(2) }
+  world
+}
+
 // A step may follow another, do another's job too, have only one chance, or wait for the crew.
 fn set_up_step(i: Size, steps: Size, edit rng: Rng) -> Activity {
   var step = plain(rng.between(1, 3), first_ready << i)
