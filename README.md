@@ -134,7 +134,7 @@ You can pass one calendar with every problem. An outside event that's after the 
 ## Speed
 `find_shortest_plan` does what `find_plan` does, and then tries earlier deadlines. On all but small or plain problems it uses every state that it's allowed. 100,000 take 2 s for a shop of 36 actions, 7 s for a foundry of 91, and about a minute for a shop of 1,000. Ruling out a shorter plan is the hard part, and takes a few times the states that `find_plan` would need for that one deadline. So six tangled actions can be too many for the default limit, and with no limit, a shop of 16 actions that may each be repeated took three minutes. A tolerance can save most of that work. The rest of this section is about `find_plan`, and so about each try too.
 
-In bench/main.stet, a job shop of 1,000 actions takes about a second, as do 1,000 jobs with a window each, and choosing 150 delivery steps from 4,000 actions takes about four. Time grows at least with the square of the number of events, so waiting through 1,000 outside events takes 0.1 s, and 10,000 take 15 s. Those that come after the finish cost less, but 70,000 still take half a minute, unless they're after the deadline or nothing names their facts. Within one piece of work, time grows with the cube of the number of actions that run at once.
+In bench/main.stet, a job shop of 1,000 actions takes about a second, as do 1,000 jobs with a window each, and choosing 150 delivery steps from 4,000 actions takes about four. Time grows at least with the square of the number of events, so waiting through a calendar of 1,000 outside events takes about 0.01 s, and one of 10,000 takes 2 s. Events that come after the finish cost less, but 70,000 can still take half a minute, unless they're after the deadline or nothing names their facts. Within one piece of work, time grows with the cube of the number of actions that run at once.
 
 Giving a plan its times and slack takes no states, so `max_states` hardly limits it. If the steps all affect each other, both time and memory grow with the square of their number: 2,000 take 2 s and half a gigabyte.
 
@@ -145,7 +145,7 @@ Planning is exponential at worst, which is why there's `max_states`. A state usu
 
 A plainly overbooked machine is `:impossible` at once, however many jobs it has. That's a machine written as above, whose fact nothing else adds. Its jobs count if each is the only way to get a fact that isn't initial, and that's needed by the goal or by another such job. It's overbooked if their durations, with a tick between each and the next, come to more than the deadline. It's also overbooked if those that have to run between two ticks, because of their windows, the due ticks of jobs that wait for them or the deadline, come to more than the time between them. Crews, and other tight deadlines, may still give up.
 
-Pieces of work are planned one at a time if they share no changing facts, or only a set-up, whose facts no action removes. So thirty chores that need the site unlocked don't make the rest any harder, and problems that share no facts take about as many states together as apart. Pieces that wait for the same outside events are tried in batches of up to 500 actions, which share the wait. Memory grows about in step with the number of pieces, though time still grows with its square: 6,000 jobs that share nothing take a second or two and 20 MB, and ten years of daily chores take 10 s and 75 MB.
+Pieces of work are planned one at a time if they share no changing facts, or only a set-up, whose facts no action removes. So thirty chores that need the site unlocked don't make the rest any harder, and problems that share no facts take about as many states together as apart. Pieces that wait for the same outside events are tried in batches of up to 500 actions, which share the wait. Memory grows about in step with the number of pieces, though time still grows with its square: 6,000 jobs that share nothing take a second or two and 20 MB, and ten years of daily chores take 4 s and 75 MB.
 
 Pieces are searched together if they can't agree on one way to do the set-up, if a later action needs them both, or if an outside event undoes one's goal before another is done. A set-up and all its pieces are also tried as one if they come to 500 actions or fewer, if one piece has half of the actions, or if the pieces take many states apart. Memory then grows with the square of the actions: 2,000 take half a gigabyte.
 

@@ -96,8 +96,8 @@ data Offer { cost: Int, time: Int, event: EventId }
 Offer is Ordered
 
 // For each fact that doesn't hold, returns the event that adds it for the least work, and of those
-// the soonest. An event costs 1 more than the sum of what it needs. Also lists the events that can
-// happen, each after those that it waits for.
+// the soonest. An event costs 1 more than the sum of what it needs. Also lists the prospects that
+// can happen, each after those that it waits for.
 fn cheapest_providers(
   task: Task,
   gates: Gates,
@@ -107,7 +107,7 @@ fn cheapest_providers(
   var providers: List<EventId?> = List.filled(task.fact_count, none), order = List<EventId>()
   var missing = List.filled_by(task.events.size, id => situation.count_missing(task, id))
   var costs = List.filled(task.events.size, 1), queue = Heap<Offer>(), helped = List<EventId>()
-  for id in 0..task.events.size {
+  for id in situation.prospects(task) {
     if missing[id] == 0 and forecast.time_of(task, id) is some(time) {
       queue.push(Offer { cost: 1, time, event: id }, (a, b) => a < b)
     }

@@ -59,7 +59,7 @@ fn is_sooner(a: Due, b: Due) -> Bool { (a.time, a.event) < (b.time, b.event) }
 // Plays each event once, in order of time, as in Dijkstra's algorithm.
 fn Forecast.play(edit self, task: Task, gates: Gates, situation: Situation) {
   var queue = Heap<Due>(), reached = copy situation.facts
-  for id in 0..task.events.size { @offer(task, id, edit queue) }
+  for id in situation.prospects(task) { @offer(task, id, edit queue) }
 
   while queue.pop(is_sooner) is some(due) {
     event = task.events[due.event]

@@ -40,6 +40,22 @@ pub fn Situation.is_turn_of(self, task: Task, id: EventId) -> Bool {
   }
 }
 
+// The events that could make a difference if nothing were removed from here on. An outside event
+// then only counts if it's the first to bring some fact, which leaves out most of a calendar.
+pub fn Situation.prospects(self, task: Task) -> List<EventId> {
+  var ids = List.filled_by(task.first_outside(), id => EventId(id)), brought = copy @facts
+  for id in @next_outside..task.events.size {
+    var is_first = false
+    for fact in task.events[id].adds {
+      if brought.add(fact) { is_first = true }
+    }
+
+    if is_first { ids.push(id) }
+  }
+
+  ids
+}
+
 pub fn Situation.apply(edit self, task: Task, id: EventId) {
   event = task.events[id]
   for fact in event.removes { @facts.remove(fact) }
