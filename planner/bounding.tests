@@ -1,10 +1,10 @@
 import random
 import ../problems { Action, Endpoint, OutsideEvent, max_tick }
-import ../tests/model { random_world }
-import ../tests/planting { nearly_a_machine, planted_world }
-import ../tests/rewording { jumbled }
-import ../tests/samples { job, workshop }
-import ../tests/windowing { worlds_with_windows }
+import ../tests/helpers/model { random_world }
+import ../tests/helpers/planted_worlds { nearly_a_machine, planted_world }
+import ../tests/helpers/rewording { jumbled }
+import ../tests/helpers/samples { job, workshop }
+import ../tests/helpers/windowed_worlds { worlds_with_windows }
 
 test "no plan that the model finds is done before the bound" (seed: u64) {
   set_time_limit(120s)

@@ -1,4 +1,4 @@
-import ../tests/samples { holder, job, window }
+import ../tests/helpers/samples { holder, job, window }
 
 test "only the actions that lead to the goal are kept" {
   actions = [job("whistle", 1), holder("hold", 8, "open"), job("pour", 5, ["open"])]

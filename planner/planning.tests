@@ -1,9 +1,9 @@
 import random { Rng }
 import ../bench/workloads
-import ../tests/model { Activity, Change, World }
-import ../tests/rewording { jumbled }
-import ../tests/sites { site }
-import ../tests/windowing { with_windows }
+import ../tests/helpers/model { Activity, Change, World }
+import ../tests/helpers/rewording { jumbled }
+import ../tests/helpers/site_worlds { site }
+import ../tests/helpers/windowed_worlds { with_windows }
 
 // `find_runs` wouldn't split problems that are small enough for the model, since they're easy.
 fn runs_in_pieces(problem: Problem) -> List<Run>? {

@@ -1,5 +1,5 @@
 import ../problems { Problem }
-import ../tests/samples { holder, job, pouring, window }
+import ../tests/helpers/samples { holder, job, pouring, window }
 import ./sequences
 
 fn starts(problem: Problem, sequence: Str) -> List<Int> {

@@ -1,5 +1,5 @@
 import random
-import ../tests/planting { planted_world }
+import ../tests/helpers/planted_worlds { planted_world }
 
 test "the states that a call counts are just enough to get its answer again" (seed: u64) {
   set_time_limit(120s)

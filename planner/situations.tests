@@ -1,6 +1,6 @@
 import ../problems { OutsideEvent, Problem }
 import ./numbering { end_of, start_of }
-import ../tests/samples { pouring }
+import ../tests/helpers/samples { pouring }
 
 const hold = 0
 const pour = 1

@@ -1,6 +1,6 @@
 import random { Rng }
 import ../problems { Problem }
-import ../tests/samples { holder, job, pouring, window }
+import ../tests/helpers/samples { holder, job, pouring, window }
 import ./rivals { Rivals }
 import ./sequences
 

@@ -2,11 +2,11 @@
 
 import overlap { Problem, Run }
 import random { Rng }
-import ./model { World, random_world }
-import ./planting { linked_jobs, nearly_a_machine, planted_world }
-import ./rewording { jumbled, stretched }
-import ./sites { chores_on_shifts }
-import ./windowing { with_snug_windows, with_windows, worlds_with_windows }
+import ./helpers/model { World, random_world }
+import ./helpers/planted_worlds { linked_jobs, nearly_a_machine, planted_world }
+import ./helpers/rewording { jumbled, stretched }
+import ./helpers/site_worlds { chores_on_shifts }
+import ./helpers/windowed_worlds { with_snug_windows, with_windows, worlds_with_windows }
 
 // Only about one in twenty needs a plan of several steps.
 const worlds_per_seed = 60

@@ -2,11 +2,11 @@
 
 import overlap { BestPlan, NoPlan, Problem, Tick }
 import random { Rng }
-import ./model { Change, Facts, World, random_world }
-import ./planting { nearly_a_machine, planted_world }
-import ./rewording { jumbled, stretched }
-import ./sites { site }
-import ./windowing { worlds_with_windows }
+import ./helpers/model { Change, Facts, World, random_world }
+import ./helpers/planted_worlds { nearly_a_machine, planted_world }
+import ./helpers/rewording { jumbled, stretched }
+import ./helpers/site_worlds { site }
+import ./helpers/windowed_worlds { worlds_with_windows }
 
 fn small_worlds(edit rng: Rng) -> List<World> {
   nothing = World { initial: 0, activities: [], outside: [], goal: 0, deadline: 15 }

@@ -4,9 +4,9 @@
 import overlap { BestPlan, Fact, OutsideEvent, Plan, Problem, Run, Tick }
 import random { Rng }
 import ../bench/workloads { calendar, classic_shop, on_shift }
-import ./model { World, random_world }
-import ./sites { site }
-import ./windowing { worlds_with_windows }
+import ./helpers/model { World, random_world }
+import ./helpers/site_worlds { site }
+import ./helpers/windowed_worlds { worlds_with_windows }
 
 test "a calendar that can't matter doesn't change the shop's shortest plan" {
   set_time_limit(120s)

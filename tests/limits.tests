@@ -1,7 +1,7 @@
 // How many states a call may try.
 
 import overlap
-import ./samples { workshop }
+import ./helpers/samples { workshop }
 
 test "a call gives up at 100,000 states if it isn't given a limit" {
   set_time_limit(120s)

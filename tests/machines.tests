@@ -2,8 +2,8 @@
 
 import overlap { Action, Endpoint, OutsideEvent, Problem }
 import random
-import ./rewording { jumbled }
-import ./samples { job, workshop }
+import ./helpers/rewording { jumbled }
+import ./helpers/samples { job, workshop }
 
 test "a machine with too many jobs for the deadline is noticed" {
   set_time_limit(120s)

@@ -1,5 +1,5 @@
 import overlap { Action, Endpoint, Length, OutsideEvent, Problem }
-import ./samples { holder, job, pouring, window }
+import ./helpers/samples { holder, job, pouring, window }
 
 fn outcome(problem: Problem) -> Text {
   plan = overlap.find_plan(problem, max_states: none) catch :impossible { return "impossible" }

@@ -1,5 +1,5 @@
 import overlap { Action, Endpoint, OutsideEvent, Problem, Run, Tick }
-import ./samples { holder, job, pouring, window }
+import ./helpers/samples { holder, job, pouring, window }
 
 fn verdict(problem: Problem, starts: [(Str, Tick)]) -> Text {
   runs = starts.map(((action, start)) => Run { action, start })

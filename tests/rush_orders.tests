@@ -3,7 +3,7 @@
 import overlap { Action, Endpoint, OutsideEvent, Plan, Problem, Tick }
 import random { Rng }
 import ../bench/workloads { rush_orders }
-import ./rewording { jumbled }
+import ./helpers/rewording { jumbled }
 
 // The orders are listed last, first, and then shuffled among the plain jobs.
 fn listings(due: Tick) -> List<Problem> {

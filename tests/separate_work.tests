@@ -3,10 +3,10 @@
 import overlap { Length, OutsideEvent, Problem, Tick }
 import random
 import ../bench/workloads { all_due, classic_shop, daily_chores, joined, on_shift, with_deliveries }
-import ./model { Change, Facts, World, random_world }
-import ./planting { planted_world }
-import ./rewording { jumbled }
-import ./samples { job, workshop }
+import ./helpers/model { Change, Facts, World, random_world }
+import ./helpers/planted_worlds { planted_world }
+import ./helpers/rewording { jumbled }
+import ./helpers/samples { job, workshop }
 
 // Adds some jobs to the goal. They all need a fact, which no action changes.
 fn with_chores(take problem: Problem, count: Size = 12, duration: Length = 1) -> Problem {

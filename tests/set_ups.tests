@@ -3,11 +3,11 @@
 import overlap { OutsideEvent, Problem, Tick }
 import random
 import ../bench/workloads { after_set_up, daily_chores, with_deliveries }
-import ./model { random_world }
-import ./planting { planted_world }
-import ./rewording { jumbled }
-import ./samples { job, machine_job }
-import ./sites { site }
+import ./helpers/model { random_world }
+import ./helpers/planted_worlds { planted_world }
+import ./helpers/rewording { jumbled }
+import ./helpers/samples { job, machine_job }
+import ./helpers/site_worlds { site }
 
 // If the weld started as soon as it could, it would end as the power is renewed, which interferes.
 fn welding(chores: Size, power_cut: Tick) -> Problem {

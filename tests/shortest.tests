@@ -2,8 +2,8 @@
 
 import overlap { Action, Endpoint, OutsideEvent, Problem, Tick }
 import ../bench/workloads { classic_shop, foundry }
-import ./rewording { stretched }
-import ./samples { job, two_ways, workshop }
+import ./helpers/rewording { stretched }
+import ./helpers/samples { job, two_ways, workshop }
 
 fn open_workshop(jobs: Size, machines: Size) -> Problem {
   Problem { ..workshop(jobs, machines, 0), deadline: none }

@@ -1,10 +1,10 @@
 import overlap { OutsideEvent, Plan, Problem, Run }
 import random { Rng }
-import ./model { World, activity_of, random_world }
-import ./planting { planted_world }
-import ./rewording { jumbled }
-import ./samples { job, pouring, window }
-import ./windowing { worlds_with_windows }
+import ./helpers/model { World, activity_of, random_world }
+import ./helpers/planted_worlds { planted_world }
+import ./helpers/rewording { jumbled }
+import ./helpers/samples { job, pouring, window }
+import ./helpers/windowed_worlds { worlds_with_windows }
 
 // Each step's name, free slack and total slack.
 fn slacks(problem: Problem) -> Text {

@@ -2,7 +2,7 @@
 
 import overlap { Action, Endpoint, Plan, Problem, Run, Tick, max_tick }
 import ../bench/workloads { bookings, vigil_with_relief }
-import ./samples { holder, job, machine_job, two_ways }
+import ./helpers/samples { holder, job, machine_job, two_ways }
 
 fn summary(plan: Plan) -> Text {
   steps = plan.steps.map(step => "{step.action} {step.start}-{step.end}")

@@ -2,7 +2,7 @@
 
 import random { Rng }
 import ./model { World, activity_of, random_world }
-import ./planting { Planted, nearly_a_machine, planted_world, world_of_relays }
+import ./planted_worlds { Planted, nearly_a_machine, planted_world, world_of_relays }
 
 // Worlds of several kinds, which are all small enough for the model.
 pub fn worlds_with_windows(edit rng: Rng) -> List<World> {
