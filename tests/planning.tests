@@ -1,19 +1,15 @@
-import overlap { Action, Endpoint, Length, OutsideEvent, Problem }
+import overlap { Action, Endpoint, OutsideEvent, Problem }
+import ./helpers/answers { first_plan }
 import ./helpers/samples { holder, job, pouring, window }
 
-fn outcome(problem: Problem) -> Text {
-  plan = overlap.find_plan(problem, max_states: none) catch :impossible { return "impossible" }
-  (plan.steps.map(step => "{step.action} {step.start}") + ["done {plan.finish}"]).join(", ")
-}
-
 test "a pour is planned inside a hold, if it fits" {
-  expect outcome(pouring(7)) == "hold 0, pour 1, done 7"
-  expect outcome(pouring(6)) == "impossible"
+  expect first_plan(pouring(7)) == "hold 0-7, pour 1-6, done at 7"
+  expect first_plan(pouring(6)) == "no plan"
 }
 
 test "the deadline is the last tick that a plan may use" {
-  expect outcome(Problem { ..pouring(8), deadline: 8 }) == "hold 0, pour 1, done 8"
-  expect outcome(Problem { ..pouring(8), deadline: 7 }) == "impossible"
+  expect first_plan(Problem { ..pouring(8), deadline: 8 }) == "hold 0-8, pour 1-6, done at 8"
+  expect first_plan(Problem { ..pouring(8), deadline: 7 }) == "no plan"
 }
 
 test "an action may have to start at a tick when nothing else happens" {
@@ -24,7 +20,7 @@ test "an action may have to start at a tick when nothing else happens" {
   }
 
   problem = Problem { actions: [job("throw", 10), catcher], goal: ["caught"], deadline: 11 }
-  expect outcome(problem) == "throw 0, catch 8, done 11"
+  expect first_plan(problem) == "throw 0-10, catch 8-11, done at 11"
 }
 
 test "a job waits for a window that's long enough" {
@@ -34,18 +30,18 @@ test "a job waits for a window that's long enough" {
     goal: ["paint done"],
   }
 
-  expect outcome(problem) == "paint 21, done 26"
+  expect first_plan(problem) == "paint 21-26, done at 26"
 }
 
 test "a plan may be to do nothing, or to wait" {
-  expect outcome(Problem { goal: [], deadline: 0 }) == "done 0"
-  expect outcome(Problem { outside_events: window("day", 6, 18), goal: ["day"] }) == "done 6"
-  expect outcome(Problem { goal: ["day"] }) == "impossible"
+  expect first_plan(Problem { goal: [], deadline: 0 }) == "done at 0"
+  expect first_plan(Problem { outside_events: window("day", 6, 18), goal: ["day"] }) == "done at 6"
+  expect first_plan(Problem { goal: ["day"] }) == "no plan"
 }
 
 test "the goal isn't reached between two outside events that share a tick" {
   outside_events = window("b", 5, 9) + window("a", 1, 5)
-  expect outcome(Problem { outside_events, goal: ["a", "b"] }) == "impossible"
+  expect first_plan(Problem { outside_events, goal: ["a", "b"] }) == "no plan"
 }
 
 test "an action is repeated if once isn't enough" {
@@ -56,19 +52,20 @@ test "an action is repeated if once isn't enough" {
   }
 
   problem = Problem { actions: [job("bake", 4), eat], goal: ["fed", "bake done"] }
-  expect outcome(problem) == "bake 0, bake 4, eat 5, done 8"
+  expect first_plan(problem) == "bake 0-4, bake 4-8, eat 5-6, done at 8"
 }
 
 test "long durations cost nothing, up to the end of time" {
   last = overlap.max_tick
   actions = [holder("hold", last, "open"), job("pour", last - 2, ["open"])]
-  expect outcome(Problem { actions, goal: ["pour done"] }) == "hold 0, pour 1, done {last}"
+  expect first_plan(Problem { actions, goal: ["pour done"] })
+    == "hold 0-{last}, pour 1-{last - 1}, done at {last}"
 
   relay = [job("a", last), job("b", last, ["a done"]), job("c", last, ["b done"])]
-  expect outcome(Problem { actions: relay, goal: ["c done"] }) == "impossible"
+  expect first_plan(Problem { actions: relay, goal: ["c done"] }) == "no plan"
 
   outside_events = [OutsideEvent { at: last, adds: ["over"] }]
-  expect outcome(Problem { outside_events, goal: ["over"] }) == "done {last}"
+  expect first_plan(Problem { outside_events, goal: ["over"] }) == "done at {last}"
 }
 
 test "giving up isn't mistaken for there being no plan" {

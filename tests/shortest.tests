@@ -2,6 +2,7 @@
 
 import overlap { Action, Endpoint, OutsideEvent, Problem, Tick }
 import ../bench/workloads { classic_shop, foundry }
+import ./helpers/answers { shortest_plan }
 import ./helpers/rewording { stretched }
 import ./helpers/samples { job, two_ways, workshop }
 
@@ -16,25 +17,18 @@ fn settled(problem: Problem, max_states: Size? = 100_000) -> Tick? {
   if best.is_shortest() { best.bound } else { none }
 }
 
-// Each step's name, times, free slack and total slack.
-fn steps(problem: Problem) -> Text {
-  overlap.find_shortest_plan(problem).plan.steps
-    .map(step => "{step.action} {step.start}-{step.end} {step.free_slack}/{step.total_slack}")
-    .join(", ")
-}
-
 test "two quick steps are chosen over one slow one" {
   problem = two_ways(100)
   expect overlap.find_plan(problem).finish == 100
   expect settled(problem) == 3
-  expect steps(problem) == "prepare 0-1 0/0, rush 2-3 0/0"
+  expect shortest_plan(problem, :with_slack) == "prepare 0-1 0/0, rush 2-3 0/0, done at 3"
   expect settled(two_ways(1 << 60, 1 << 58)) == (1 << 59) + 1
 }
 
 test "the deadline still holds, and slack runs up to it" {
   problem = Problem { ..two_ways(100), deadline: 10 }
   expect settled(problem) == 3
-  expect steps(problem) == "prepare 0-1 0/7, rush 2-3 7/7"
+  expect shortest_plan(problem, :with_slack) == "prepare 0-1 0/7, rush 2-3 7/7, done at 3"
   expect overlap.find_shortest_plan(Problem { ..problem, deadline: 2 }) fails :impossible
 }
 
@@ -51,7 +45,7 @@ test "the finish includes a wait for the door to open again" {
   }
 
   expect settled(problem) == 3
-  expect steps(problem) == "prepare 0-1 0/0, rush 2-3 0/0"
+  expect shortest_plan(problem, :with_slack) == "prepare 0-1 0/0, rush 2-3 0/0, done at 3"
 
   problem.actions.truncate(1)
   expect settled(problem) == 50
@@ -67,7 +61,7 @@ test "the shortest plan may be to wait for a delivery" {
   expect settled(problem) == 39
 
   problem.actions[0].duration = 41
-  expect settled(problem) == 40 and steps(problem) == ""
+  expect settled(problem) == 40 and shortest_plan(problem) == "done at 40"
 }
 
 test "a set-up that thirty chores share is done the quick way" {

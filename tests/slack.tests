@@ -1,25 +1,21 @@
 import overlap { OutsideEvent, Plan, Problem, Run }
 import random { Rng }
+import ./helpers/answers { first_plan }
 import ./helpers/model { World, activity_of, random_world }
 import ./helpers/planted_worlds { planted_world }
 import ./helpers/rewording { jumbled }
 import ./helpers/samples { job, pouring, window }
 import ./helpers/windowed_worlds { worlds_with_windows }
 
-// Each step's name, free slack and total slack.
-fn slacks(problem: Problem) -> Text {
-  steps = overlap.find_plan(problem, max_states: none).steps
-  steps.map(step => "{step.action} {step.free_slack}/{step.total_slack}").join(", ")
-}
-
 test "a hold can only be late if its pour is too" {
-  expect slacks(Problem { ..pouring(8), deadline: 20 }) == "hold 0/12, pour 1/13"
+  expect first_plan(Problem { ..pouring(8), deadline: 20 }, :with_slack)
+    == "hold 0-8 0/12, pour 1-6 1/13, done at 8"
 }
 
 test "with no deadline, slack is what doesn't put off the finish" {
   actions = [job("long", 10), job("short", 2), job("next", 3, ["short done"])]
-  expect slacks(Problem { actions, goal: ["long done", "next done"] })
-    == "long 0/0, short 0/4, next 4/4"
+  expect first_plan(Problem { actions, goal: ["long done", "next done"] }, :with_slack)
+    == "long 0-10 0/0, short 0-2 0/4, next 3-6 4/4, done at 10"
 }
 
 test "slack ends before a window closes, even one that closes after the finish" {
@@ -30,7 +26,7 @@ test "slack ends before a window closes, even one that closes after the finish" 
     deadline: 100,
   }
 
-  expect slacks(problem) == "mow 7/7"
+  expect first_plan(problem, :with_slack) == "mow 7-10 7/7, done at 10"
 }
 
 test "slack ends before an outside event undoes the goal" {
@@ -42,29 +38,31 @@ test "slack ends before an outside event undoes the goal" {
     deadline: 100,
   }
 
-  expect slacks(problem) == "bake 6/6"
+  expect first_plan(problem, :with_slack) == "bake 0-3 6/6, done at 3"
 }
 
 test "slack ends at a due tick, for the steps that lead up to it too" {
   var problem = Problem { ..pouring(8), deadline: 20 }
   problem.actions[1].due = 10
-  expect slacks(problem) == "hold 0/4, pour 1/4"
+  expect first_plan(problem, :with_slack) == "hold 0-8 0/4, pour 1-6 1/4, done at 8"
 
   problem.actions[1].due = 6
   problem.deadline = each(none, 20)
-  expect slacks(problem) == "hold 0/0, pour 0/0"
+  expect first_plan(problem, :with_slack) == "hold 0-8 0/0, pour 1-6 0/0, done at 8"
 }
 
 test "a due tick after the finish or the deadline adds no slack" {
   var problem = pouring(8)
   for edit action in problem.actions { action.due = 100 }
-  expect slacks(problem) == "hold 0/0, pour 1/1"
-  expect slacks(Problem { ..problem, deadline: 20 }) == "hold 0/12, pour 1/13"
+  expect first_plan(problem, :with_slack) == "hold 0-8 0/0, pour 1-6 1/1, done at 8"
+  expect first_plan(Problem { ..problem, deadline: 20 }, :with_slack)
+    == "hold 0-8 0/12, pour 1-6 1/13, done at 8"
 }
 
 test "slack may be nearly all of time" {
   last = overlap.max_tick
-  expect slacks(Problem { ..pouring(8), deadline: last }) == "hold 0/{last - 8}, pour 1/{last - 7}"
+  expect first_plan(Problem { ..pouring(8), deadline: last }, :with_slack)
+    == "hold 0-8 0/{last - 8}, pour 1-6 1/{last - 7}, done at 8"
 }
 
 test "the model accepts a plan that runs late within its slack, and no later" (seed: u64) {

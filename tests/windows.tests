@@ -1,30 +1,9 @@
 // Examples of actions that have an earliest start or a due tick.
 
-import overlap { Action, Endpoint, Plan, Problem, Run, Tick, max_tick }
+import overlap { Action, Endpoint, Problem, Run, Tick, max_tick }
 import ../bench/workloads { bookings, vigil_with_relief }
+import ./helpers/answers { agreed_plan, shortest_plan }
 import ./helpers/samples { holder, job, machine_job, two_ways }
-
-fn summary(plan: Plan) -> Text {
-  steps = plan.steps.map(step => "{step.action} {step.start}-{step.end}")
-  "{steps.join(", ")}, done at {plan.finish}"
-}
-
-fn shortest(problem: Problem) -> Text {
-  best = overlap.find_shortest_plan(problem)
-  expect best.bound == best.plan.finish
-  summary(best.plan)
-}
-
-// Both planning calls have to give this answer.
-fn planned(problem: Problem) -> Text {
-  plan = overlap.find_plan(problem) catch :impossible {
-    expect overlap.find_shortest_plan(problem) fails :impossible
-    return "no plan"
-  }
-
-  expect shortest(problem) == summary(plan)
-  summary(plan)
-}
 
 fn cutting(earliest_start: Tick, due: Tick? = none) -> Problem {
   at_end = Endpoint { adds: ["piece"] }
@@ -37,13 +16,13 @@ fn cutting(earliest_start: Tick, due: Tick? = none) -> Problem {
 fn cuts_at(starts: [Tick]) -> List<Run> { starts.map(start => Run { action: "cut", start }) }
 
 test "a job waits for its earliest start, and the deadline still holds" {
-  expect planned(Problem { ..cutting(10), deadline: each(none, 15) }) == "cut 10-15, done at 15"
-  expect planned(Problem { ..cutting(10), deadline: 14 }) == "no plan"
+  expect agreed_plan(Problem { ..cutting(10), deadline: each(none, 15) }) == "cut 10-15, done at 15"
+  expect agreed_plan(Problem { ..cutting(10), deadline: 14 }) == "no plan"
 }
 
 test "an earliest start may be at the end of time" {
-  expect planned(cutting(max_tick - 5)) == "cut {max_tick - 5}-{max_tick}, done at {max_tick}"
-  expect planned(cutting(each(max_tick - 4, max_tick))) == "no plan"
+  expect agreed_plan(cutting(max_tick - 5)) == "cut {max_tick - 5}-{max_tick}, done at {max_tick}"
+  expect agreed_plan(cutting(each(max_tick - 4, max_tick))) == "no plan"
 }
 
 test "a pour that has to wait puts off its hold" {
@@ -62,21 +41,21 @@ test "a pour that has to wait puts off its hold" {
     goal: ["tank full"],
   }
 
-  expect planned(problem) == "hold valve 9-17, pour 11-16, done at 17"
+  expect agreed_plan(problem) == "hold valve 9-17, pour 11-16, done at 17"
 }
 
 test "the shortest plan waits for the quick way only if that's worth it" {
   var problem = two_ways(100)
   problem.actions[2].earliest_start = 50
-  expect shortest(problem) == "prepare 0-1, rush 50-51, done at 51"
+  expect shortest_plan(problem) == "prepare 0-1, rush 50-51, done at 51"
 
   problem.actions[2].earliest_start = each(200, max_tick - 1, max_tick)
-  expect shortest(problem) == "slow 0-100, done at 100"
+  expect shortest_plan(problem) == "slow 0-100, done at 100"
 }
 
 test "a job may just fit its window" {
-  expect planned(cutting(10, due: 15)) == "cut 10-15, done at 15"
-  expect planned(cutting(10, due: each(14, 3, 0))) == "no plan"
+  expect agreed_plan(cutting(10, due: 15)) == "cut 10-15, done at 15"
+  expect agreed_plan(cutting(10, due: each(14, 3, 0))) == "no plan"
 }
 
 test "the job that's due first gets the machine first" {
@@ -87,29 +66,29 @@ test "the job that's due first gets the machine first" {
   }
 
   problem.actions[0].due = each(none, 14)
-  expect planned(problem) == "short 0-3, long 4-14, done at 14"
+  expect agreed_plan(problem) == "short 0-3, long 4-14, done at 14"
 
   problem.actions[0].due = 13
-  expect planned(problem) == "no plan"
+  expect agreed_plan(problem) == "no plan"
 }
 
 test "another action does the job of one that can't be in time" {
   var problem = two_ways(100)
   problem.actions[2].due = 2
   problem.actions[2].earliest_start = each(0, 2, 50)
-  expect planned(problem) == "slow 0-100, done at 100"
+  expect agreed_plan(problem) == "slow 0-100, done at 100"
 }
 
 test "thirty jobs each get the one slot that they fit" {
   steps = List.filled_by(30, i => "job {i} {11 * i}-{11 * i + 10}")
-  expect planned(bookings(30)) == "{steps.join(", ")}, done at 329"
+  expect agreed_plan(bookings(30)) == "{steps.join(", ")}, done at 329"
 }
 
 test "a window doesn't force its action to run, or hold up the finish" {
   var problem = cutting(10)
   spare = each(job("sweep", 5), Action { ..problem.actions[0], name: "buy" })
   problem.actions.insert(0, Action { ..spare, earliest_start: 1000, due: each(none, 1005) })
-  expect planned(problem) == "cut 10-15, done at 15"
+  expect agreed_plan(problem) == "cut 10-15, done at 15"
 }
 
 test "a slow route to the same facts doesn't hide one that's in time for a due tick" {
