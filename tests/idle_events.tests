@@ -4,7 +4,9 @@
 import overlap { BestPlan, Fact, OutsideEvent, Plan, Problem, Run, Tick }
 import random { Rng }
 import ../bench/workloads { calendar, classic_shop, on_shift }
+import ./helpers/answers { agreed_plan }
 import ./helpers/model { World, random_world }
+import ./helpers/samples { valve }
 import ./helpers/site_worlds { site }
 import ./helpers/windowed_worlds { worlds_with_windows }
 
@@ -14,6 +16,12 @@ test "a calendar that can't matter doesn't change the shop's shortest plan" {
   (shop, first_day) = each((hurried, 1), (on_shift(hurried), 1), (classic_shop(), 0))
   with_calendar = Problem { ..shop, outside_events: calendar(first_day, first_day + 1824) }
   expect overlap.find_shortest_plan(with_calendar, 2000) == overlap.find_shortest_plan(shop, 2000)
+}
+
+test "an event still counts if only one of its facts is named" {
+  var with_bell = valve()
+  with_bell.outside_events[0].adds.push("bell")
+  expect agreed_plan(with_bell, :with_slack) == agreed_plan(valve(), :with_slack)
 }
 
 test "events that contradict each other are refused, even after the deadline" {

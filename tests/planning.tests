@@ -1,6 +1,6 @@
-import overlap { Action, Endpoint, OutsideEvent, Problem }
-import ./helpers/answers { first_plan }
-import ./helpers/samples { holder, job, pouring, window }
+import overlap { Action, Endpoint, OutsideEvent, Problem, Run }
+import ./helpers/answers { agreed_plan, first_plan }
+import ./helpers/samples { holder, job, pouring, valve, window }
 
 test "a pour is planned inside a hold, if it fits" {
   expect first_plan(pouring(7)) == "hold 0-7, pour 1-6, done at 7"
@@ -53,6 +53,42 @@ test "an action is repeated if once isn't enough" {
 
   problem = Problem { actions: [job("bake", 4), eat], goal: ["fed", "bake done"] }
   expect first_plan(problem) == "bake 0-4, bake 4-8, eat 5-6, done at 8"
+}
+
+test "a job may provide what it needs throughout, and waits if an outside event would take it" {
+  fire = Action {
+    name: "fire",
+    duration: 5,
+    at_start: Endpoint { adds: ["hot"] },
+    throughout: ["hot"],
+    at_end: Endpoint { adds: ["pot"], removes: ["hot"] },
+  }
+
+  var problem = Problem { actions: [fire], goal: ["pot"] }
+  expect agreed_plan(problem) == "fire 0-5, done at 5"
+
+  problem.outside_events.push(OutsideEvent { at: 3, removes: ["hot"] })
+  expect agreed_plan(problem) == "fire 4-9, done at 9"
+}
+
+test "a job runs just once, and ends after the outside event that would undo it" {
+  problem = Problem {
+    actions: [
+      Action { name: "mop", duration: 2, at_end: Endpoint { adds: ["clean"] } },
+      Action { name: "cure", duration: 10, at_end: Endpoint { adds: ["cured"] } },
+    ],
+    outside_events: [OutsideEvent { at: 5, removes: ["clean"] }],
+    goal: ["clean", "cured"],
+  }
+
+  expect agreed_plan(problem, :with_slack) == "cure 0-10 0/0, mop 4-6 4/4, done at 10"
+}
+
+test "facts and action names only match if they're spelled exactly alike" {
+  var misspelled = valve()
+  misspelled.actions[0] = holder("hold valve", 8, "Valve open")
+  expect agreed_plan(misspelled) == "no plan"
+  expect overlap.replay(valve(), [Run { action: "Pour", start: 11 }]) fails :unknown_action("Pour")
 }
 
 test "long durations cost nothing, up to the end of time" {

@@ -1,15 +1,24 @@
-import overlap { OutsideEvent, Plan, Problem, Run }
+import overlap { Action, Endpoint, OutsideEvent, Plan, Problem, Run }
 import random { Rng }
-import ./helpers/answers { first_plan }
+import ./helpers/answers { agreed_plan, first_plan }
 import ./helpers/model { World, activity_of, random_world }
 import ./helpers/planted_worlds { planted_world }
 import ./helpers/rewording { jumbled }
-import ./helpers/samples { job, pouring, window }
+import ./helpers/samples { job, pouring, valve, window }
 import ./helpers/windowed_worlds { worlds_with_windows }
 
 test "a hold can only be late if its pour is too" {
   expect first_plan(Problem { ..pouring(8), deadline: 20 }, :with_slack)
     == "hold 0-8 0/12, pour 1-6 1/13, done at 8"
+}
+
+test "a plan is put off by the delay, or by its total slack if that's less" {
+  expect agreed_plan(valve()) == "hold valve 9-17, pour 11-16, done at 17"
+
+  plan = each(overlap.find_plan(valve()), overlap.find_shortest_plan(valve()).plan)
+  (delay, starts, finish) = each((2, [11, 13], 19), (3, [12, 14], 20), (100, [12, 14], 20))
+  expect plan.runs(delay).map(run => run.start) == starts
+  expect overlap.replay(valve(), plan.runs(delay)) == finish
 }
 
 test "with no deadline, slack is what doesn't put off the finish" {
@@ -39,6 +48,19 @@ test "slack ends before an outside event undoes the goal" {
   }
 
   expect first_plan(problem, :with_slack) == "bake 0-3 6/6, done at 3"
+}
+
+test "that holds for an event at the deadline, but not for one after it" {
+  (at, slack) = each((20, 9), (21, 10))
+  problem = Problem {
+    initial: ["guests"],
+    actions: [Action { name: "bake", duration: 10, at_end: Endpoint { adds: ["cake"] } }],
+    outside_events: [OutsideEvent { at, removes: ["guests"] }],
+    goal: ["cake", "guests"],
+    deadline: 20,
+  }
+
+  expect agreed_plan(problem, :with_slack) == "bake 0-10 {slack}/{slack}, done at 10"
 }
 
 test "slack ends at a due tick, for the steps that lead up to it too" {

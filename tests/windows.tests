@@ -1,6 +1,6 @@
 // Examples of actions that have an earliest start or a due tick.
 
-import overlap { Action, Endpoint, Problem, Run, Tick, max_tick }
+import overlap { Action, Endpoint, OutsideEvent, Problem, Run, Tick, max_tick }
 import ../bench/workloads { bookings, vigil_with_relief }
 import ./helpers/answers { agreed_plan, shortest_plan }
 import ./helpers/samples { holder, job, machine_job, two_ways }
@@ -70,6 +70,38 @@ test "the job that's due first gets the machine first" {
 
   problem.actions[0].due = 13
   expect agreed_plan(problem) == "no plan"
+}
+
+test "two bookings on a machine need a tick between them" {
+  var problem = Problem {
+    initial: ["machine free"],
+    actions: [
+      Action { ..machine_job("long", 10), earliest_start: 100, due: 115 },
+      Action { ..machine_job("short", 2), earliest_start: 106, due: 113 },
+    ],
+    goal: ["long done", "short done"],
+  }
+
+  expect agreed_plan(problem, :with_slack) == "long 100-110 0/0, short 111-113 0/0, done at 113"
+
+  problem.actions[1].due = 112
+  expect agreed_plan(problem) == "no plan"
+}
+
+test "a job waits for both its earliest start and the next day" {
+  (earliest_start, start) = each((10, 21), (20, 21), (21, 21), (22, 22))
+  problem = Problem {
+    initial: ["day"],
+    actions: [job("sweep", 3, ["day"]), Action { ..job("mow", 3, ["day"]), earliest_start }],
+    outside_events: [
+      OutsideEvent { at: 5, removes: ["day"] },
+      OutsideEvent { at: 20, adds: ["day"] },
+    ],
+    goal: ["sweep done", "mow done"],
+  }
+
+  end = start + 3
+  expect agreed_plan(problem, :with_slack) == "sweep 0-3 1/1, mow {start}-{end} 0/0, done at {end}"
 }
 
 test "another action does the job of one that can't be in time" {

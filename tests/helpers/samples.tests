@@ -36,6 +36,25 @@ pub fn pouring(hold: Length) -> Problem {
   Problem { actions: [holder("hold", hold, "open"), job("pour", 5, ["open"])], goal: ["pour done"] }
 }
 
+// README.md's first example.
+pub fn valve() -> Problem {
+  pour = Action {
+    name: "pour",
+    duration: 5,
+    at_start: Endpoint { needs: ["tank empty"], removes: ["tank empty"] },
+    throughout: ["valve open", "water on"],
+    at_end: Endpoint { adds: ["tank full"] },
+  }
+
+  Problem {
+    initial: ["tank empty"],
+    actions: [holder("hold valve", 8, "valve open"), pour],
+    outside_events: [OutsideEvent { at: 10, adds: ["water on"] }],
+    goal: ["tank full"],
+    deadline: 20,
+  }
+}
+
 // An action that lights a lamp as it starts, and needs it in order to end, which puts it out. Two
 // of them can keep each other going forever, each lighting the lamp for the other's end.
 pub fn watch(name: Str, duration: Length) -> Action {
