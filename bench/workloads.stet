@@ -2,17 +2,7 @@
 
 import overlap { Action, Endpoint, Fact, Length, OutsideEvent, Problem, Tick }
 import random
-
-// An action that has a resource to itself, and ends by adding "NAME done".
-fn job(name: Str, duration: Length, resource: Str, take throughout: List<Fact> = []) -> Action {
-  Action {
-    name,
-    duration,
-    at_start: Endpoint { needs: [resource], removes: [resource] },
-    throughout,
-    at_end: Endpoint { adds: [resource, "{name} done"] },
-  }
-}
+import ./actions { job, machine_job, watch }
 
 fn numbered(noun: Str, count: Size) -> List<Fact> { List.filled_by(count, i => "{noun} {i}") }
 
@@ -20,7 +10,7 @@ fn all_done(actions: [Action]) -> List<Fact> { actions.map(action => "{action.na
 
 // Fuses are mended one at a time by the light of a match, which lasts for two of them.
 pub fn cellar(matches: Size, fuses: Size) -> Problem {
-  mends = numbered("mend", fuses).map(name => job(name, 3, "hands", ["light"]))
+  mends = numbered("mend", fuses).map(name => machine_job(name, 3, "hands", ["light"]))
   burns = numbered("match", matches).map(name => Action {
     name: "burn {name}",
     duration: 10,
@@ -39,7 +29,7 @@ pub fn job_shop(parts: Size, machines: Size) -> Problem {
     var route = numbered("machine", machines), previous = List<Fact>()
     rng.shuffle(edit route)
     for machine in route {
-      actions.push(job("{part} on {machine}", rng.between(1, 99), machine, previous))
+      actions.push(machine_job("{part} on {machine}", rng.between(1, 99), machine, previous))
       previous = ["{part} on {machine} done"]
     }
   }
@@ -60,22 +50,21 @@ pub fn calendar(first_day: Size, last_day: Size) -> List<OutsideEvent> {
 
 // A crew can do three jobs in a day's shift, and has no day to spare.
 pub fn shifts(days: Size) -> Problem {
-  actions = numbered("job", 3 * days).map(name => job(name, 150, "crew", ["on shift"]))
+  actions = numbered("job", 3 * days).map(name => machine_job(name, 150, "crew", ["on shift"]))
   outside_events = calendar(0, days - 1)
   Problem { initial: ["crew"], actions, outside_events, goal: all_done(actions) }
 }
 
 // Jobs that need nothing, so they can all run at once.
 pub fn loose_jobs(jobs: Size) -> Problem {
-  actions = numbered("job", jobs)
-    .map(name => Action { name, duration: 10, at_end: Endpoint { adds: ["{name} done"] } })
+  actions = numbered("job", jobs).map(name => job(name, 10))
   Problem { actions, goal: all_done(actions) }
 }
 
 pub fn busy_machines(machines: Size, jobs_each: Size) -> Problem {
   initial = numbered("machine", machines)
   actions = initial.flat_map(
-    machine => numbered("{machine}, job", jobs_each).map(name => job(name, 10, machine))
+    machine => numbered("{machine}, job", jobs_each).map(name => machine_job(name, 10, machine))
   )
   Problem { initial, actions, goal: all_done(actions) }
 }
@@ -83,10 +72,7 @@ pub fn busy_machines(machines: Size, jobs_each: Size) -> Problem {
 // A chore for each day's shift, which can't be done before that day.
 pub fn daily_chores(days: Size) -> Problem {
   actions = List.filled_by(days, day => Action {
-    name: "chore {day}",
-    duration: 60,
-    throughout: ["on shift"],
-    at_end: Endpoint { adds: ["chore {day} done"] },
+    ..job("chore {day}", 60, ["on shift"]),
     earliest_start: 1440 * day,
   })
 
@@ -96,7 +82,7 @@ pub fn daily_chores(days: Size) -> Problem {
 // Jobs take turns on one machine, during shifts. The goal's last fact is a truck, which comes when
 // the calendar is over.
 pub fn awaiting_truck(jobs: Size, days: Size) -> Problem {
-  actions = numbered("job", jobs).map(name => job(name, 10, "machine free", ["on shift"]))
+  actions = numbered("job", jobs).map(name => machine_job(name, 10, "machine free", ["on shift"]))
   outside_events = calendar(0, days - 1) + [OutsideEvent { at: 1440 * days, adds: ["truck"] }]
   Problem {
     initial: ["machine free"],
@@ -109,7 +95,7 @@ pub fn awaiting_truck(jobs: Size, days: Size) -> Problem {
 // Each order is due at a different tick, and they only fit if the last is done first.
 pub fn due_dates(orders: Size) -> Problem {
   initial = numbered("order", orders)
-  actions = initial.map(order => job("fill {order}", 9, "bench", [order]))
+  actions = initial.map(order => machine_job("fill {order}", 9, "bench", [order]))
   outside_events =
     List.filled_by(orders, i => OutsideEvent { at: 10 * (orders - i), removes: [initial[i]] })
   Problem { initial: initial + ["bench"], actions, outside_events, goal: all_done(actions) }
@@ -119,7 +105,7 @@ pub fn due_dates(orders: Size) -> Problem {
 // first.
 pub fn bookings(jobs: Size) -> Problem {
   actions = List.filled_by(jobs, i => Action {
-    ..job("job {i}", 10, "machine free"),
+    ..machine_job("job {i}", 10),
     earliest_start: 11 * i,
     due: 11 * i + 10,
   })
@@ -130,12 +116,12 @@ pub fn bookings(jobs: Size) -> Problem {
 // One machine has some plain jobs, and then some orders. Each operation of an order needs the one
 // before it, and only the last is due.
 pub fn rush_orders(jobs: Size, orders: Size, operations: Size, due: Tick) -> Problem {
-  var actions = numbered("job", jobs).map(name => job(name, 10, "machine free"))
+  var actions = numbered("job", jobs).map(name => machine_job(name, 10))
   var goal = all_done(actions)
   for order in numbered("order", orders) {
     var previous = List<Fact>()
     for i, name in numbered("{order}, operation", operations) {
-      var operation = job(name, 10, "machine free")
+      var operation = machine_job(name, 10)
       operation.at_start.needs.append(previous)
       if i == operations - 1 { operation.due = due }
       actions.push(operation)
@@ -183,35 +169,27 @@ fn both_ways(a: Str, b: Str, duration: Length, throughout: List<Fact>) -> List<A
 // The first watch has to begin at once, and leaves the lamp out. The others can keep each other
 // going, each lighting it for the other's end, but the last can only end if someone else does.
 pub fn vigil(take last_event: OutsideEvent) -> Problem {
-  actions = [("first", 5), ("a", 10), ("b", 10)].map(((name, duration)) => Action {
-    name,
-    duration,
-    at_start: if name == "first" {
-      Endpoint { needs: ["early"] }
-    } else {
-      Endpoint { adds: ["lit"] }
-    },
-    at_end: Endpoint { needs: ["lit"], adds: ["{name} done"], removes: ["lit"] },
-  })
-
-  outside_events: List<OutsideEvent> = [OutsideEvent { at: 1, removes: ["early"] }, last_event]
-  Problem { initial: ["early"], actions, outside_events, goal: ["first done"] }
+  first = Action { ..watch("first", 5), at_start: Endpoint { needs: ["early"] } }
+  Problem {
+    initial: ["early"],
+    actions: [first, watch("a", 10), watch("b", 10)],
+    outside_events: [OutsideEvent { at: 1, removes: ["early"] }, last_event],
+    goal: ["first done"],
+  }
 }
 
 // The same with no outside events. The first watch has a due tick, and the lamp is lit in the end
 // by an action that has an earliest start.
 pub fn vigil_with_relief(earliest_start: Tick) -> Problem {
-  var actions = vigil(OutsideEvent { at: 0 }).actions
-  actions[0].at_start.needs.clear()
-  actions[0].due = 5
-  actions.push(Action {
+  first = Action { ..watch("first", 5), at_start: Endpoint {}, due: 5 }
+  relief = Action {
     name: "relief",
     duration: 1,
     at_start: Endpoint { adds: ["lit"] },
     earliest_start,
-  })
+  }
 
-  Problem { actions, goal: ["first done"] }
+  Problem { actions: [first, watch("a", 10), watch("b", 10), relief], goal: ["first done"] }
 }
 
 // Each job's operations, as (machine, duration). The shortest plan for them finishes at 549.

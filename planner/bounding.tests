@@ -1,9 +1,10 @@
 import random
+import ../bench/actions { job }
 import ../problems { Action, Endpoint, OutsideEvent, max_tick }
 import ../tests/helpers/model { random_world }
 import ../tests/helpers/planted_worlds { nearly_a_machine, planted_world }
 import ../tests/helpers/rewording { jumbled }
-import ../tests/helpers/samples { job, workshop }
+import ../tests/helpers/samples { workshop }
 import ../tests/helpers/windowed_worlds { worlds_with_windows }
 
 test "no plan that the model finds is done before the bound" (seed: u64) {

@@ -1,4 +1,5 @@
-import ../tests/helpers/samples { holder, job, window }
+import ../bench/actions { holder, job }
+import ../tests/helpers/samples { window }
 
 test "only the actions that lead to the goal are kept" {
   actions = [job("whistle", 1), holder("hold", 8, "open"), job("pour", 5, ["open"])]

@@ -1,4 +1,4 @@
-import ../tests/helpers/samples { holder, job }
+import ../bench/actions { holder, job }
 
 // The goal is every job whose name begins with "do".
 fn pieces(take actions: List<Action>) -> List<Text> {

@@ -1,6 +1,7 @@
 import random { Rng }
+import ../bench/actions { holder, job }
 import ../problems { Problem }
-import ../tests/helpers/samples { holder, job, pouring, window }
+import ../tests/helpers/samples { pouring, window }
 import ./rivals { Rivals }
 import ./sequences
 

@@ -1,5 +1,6 @@
+import ../bench/actions { holder, job }
 import ../problems { Problem }
-import ../tests/helpers/samples { holder, job, pouring, window }
+import ../tests/helpers/samples { pouring, window }
 import ./sequences { parse }
 
 test "a repeat is dropped, along with what it needed" {

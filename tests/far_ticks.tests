@@ -2,9 +2,9 @@
 
 import overlap { Action, Endpoint, OutsideEvent, Problem, Tick }
 import random { Rng }
+import ../bench/actions { job, watch }
 import ../bench/workloads { vigil }
 import ./helpers/planted_worlds { world_of_relays }
-import ./helpers/samples { job, watch }
 
 test "an outside event on the next day doesn't hold up a plan of two short steps" {
   problem = Problem {

@@ -2,8 +2,9 @@
 
 import overlap { Action, Endpoint, OutsideEvent, Problem }
 import random
+import ../bench/actions { job }
 import ./helpers/rewording { jumbled }
-import ./helpers/samples { job, workshop }
+import ./helpers/samples { workshop }
 
 test "a machine with too many jobs for the deadline is noticed" {
   set_time_limit(120s)

@@ -1,6 +1,7 @@
 import overlap { Action, Endpoint, OutsideEvent, Problem, Run }
+import ../bench/actions { holder, job }
 import ./helpers/answers { agreed_plan, first_plan }
-import ./helpers/samples { holder, job, pouring, valve, window }
+import ./helpers/samples { pouring, valve, window }
 
 test "a pour is planned inside a hold, if it fits" {
   expect first_plan(pouring(7)) == "hold 0-7, pour 1-6, done at 7"

@@ -1,5 +1,6 @@
 import overlap { Action, Endpoint, OutsideEvent, Problem, Run, Tick }
-import ./helpers/samples { holder, job, pouring, window }
+import ../bench/actions { holder, job }
+import ./helpers/samples { pouring, window }
 
 fn verdict(problem: Problem, starts: [(Str, Tick)]) -> Text {
   runs = starts.map(((action, start)) => Run { action, start })

@@ -1,7 +1,8 @@
 // A due tick on an order's last operation should be enough, wherever the order is listed.
 
-import overlap { Action, Endpoint, OutsideEvent, Plan, Problem, Tick }
+import overlap { Action, OutsideEvent, Plan, Problem, Tick }
 import random { Rng }
+import ../bench/actions { machine_job }
 import ../bench/workloads { rush_orders }
 import ./helpers/rewording { jumbled }
 
@@ -59,18 +60,20 @@ test "whatever leads up to urgent work is done first, however it's written" (see
 // The plain jobs would keep the machines busy until after the orders are due. But there's time for
 // the operations to run one at a time, even if each has to wait for a plain job.
 fn busy_shop(edit rng: Rng) -> Problem {
-  machines = rng.between(1, 2)
-  var problem = Problem { initial: List.filled_by(machines, i => "machine {i}"), goal: [] }
-  for i in 0..30 * machines {
-    problem.actions.push(task_on(i % machines, "job {i}", edit rng))
+  machines = List.filled_by(rng.between(1, 2), i => "machine {i}")
+  var problem = Problem { initial: machines, goal: [] }
+  for i in 0..30 * machines.size {
+    machine = machines[i % machines.size]
+    problem.actions.push(machine_job("job {i}", rng.between(quickest, longest), machine))
     problem.goal.push("job {i} done")
   }
 
   lengths = List.filled_by(rng.between(2, 3), _ => rng.between(2, 3))
-  due = lengths.sum() * (longest + 1) * machines
+  due = lengths.sum() * (longest + 1) * machines.size
   for order, length in lengths {
     for i in 0..length {
-      var operation = task_on(rng.below(machines), "order {order}, {i}", edit rng)
+      machine = machines[rng.below(machines.size)]
+      var operation = machine_job("order {order}, {i}", rng.between(quickest, longest), machine)
       if i > 0 {
         follow(edit operation, "order {order}, {i - 1} done", edit rng)
       }
@@ -80,7 +83,8 @@ fn busy_shop(edit rng: Rng) -> Problem {
 
       // There may be another way to begin an order.
       if i == 0 and rng.chance(0.3) {
-        twin = task_on(rng.below(machines), operation.name, edit rng)
+        other_machine = machines[rng.below(machines.size)]
+        twin = machine_job(operation.name, rng.between(quickest, longest), other_machine)
         problem.actions.push(Action { ..twin, name: "{twin.name}, another way" })
       }
     }
@@ -91,16 +95,9 @@ fn busy_shop(edit rng: Rng) -> Problem {
   problem
 }
 
+// The range of the jobs' durations.
+const quickest = 6
 const longest = 12
-
-fn task_on(machine: Size, name: Str, edit rng: Rng) -> Action {
-  Action {
-    name,
-    duration: rng.between(6, longest),
-    at_start: Endpoint { needs: ["machine {machine}"], removes: ["machine {machine}"] },
-    at_end: Endpoint { adds: ["machine {machine}", "{name} done"] },
-  }
-}
 
 // The operation may use the fact up, or need it throughout.
 fn follow(edit operation: Action, fact: Str, edit rng: Rng) {

@@ -2,9 +2,10 @@
 
 import overlap { Action, Problem, Tick }
 import random { Rng }
+import ../bench/actions { holder, job }
 import ../bench/workloads { cellar, deliveries, due_dates, job_shop, shifts }
 import ./helpers/model { Activity, Change, Facts, World }
-import ./helpers/samples { holder, job, window }
+import ./helpers/samples { window }
 
 test "every match is used to the full" {
   expect overlap.find_plan(cellar(10, 20), max_states: 300).steps.size == 30

@@ -2,11 +2,12 @@
 
 import overlap { Length, OutsideEvent, Problem, Tick }
 import random
+import ../bench/actions { job }
 import ../bench/workloads { all_due, classic_shop, daily_chores, joined, on_shift, with_deliveries }
 import ./helpers/model { Change, Facts, World, random_world }
 import ./helpers/planted_worlds { planted_world }
 import ./helpers/rewording { jumbled }
-import ./helpers/samples { job, workshop }
+import ./helpers/samples { workshop }
 
 // Adds some jobs to the goal. They all need a fact, which no action changes.
 fn with_chores(take problem: Problem, count: Size = 12, duration: Length = 1) -> Problem {

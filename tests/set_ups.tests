@@ -2,11 +2,11 @@
 
 import overlap { OutsideEvent, Problem, Tick }
 import random
+import ../bench/actions { job, machine_job }
 import ../bench/workloads { after_set_up, daily_chores, with_deliveries }
 import ./helpers/model { random_world }
 import ./helpers/planted_worlds { planted_world }
 import ./helpers/rewording { jumbled }
-import ./helpers/samples { job, machine_job }
 import ./helpers/site_worlds { site }
 
 // If the weld started as soon as it could, it would end as the power is renewed, which interferes.

@@ -1,10 +1,11 @@
 // Examples of the shortest plan and its bound. test/shortest_calls.stet has the largest.
 
 import overlap { Action, Endpoint, OutsideEvent, Problem, Tick }
+import ../bench/actions { job }
 import ../bench/workloads { classic_shop, foundry }
 import ./helpers/answers { shortest_plan }
 import ./helpers/rewording { stretched }
-import ./helpers/samples { job, two_ways, workshop }
+import ./helpers/samples { two_ways, workshop }
 
 fn open_workshop(jobs: Size, machines: Size) -> Problem {
   Problem { ..workshop(jobs, machines, 0), deadline: none }

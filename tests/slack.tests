@@ -1,10 +1,11 @@
 import overlap { Action, Endpoint, OutsideEvent, Plan, Problem, Run }
 import random { Rng }
+import ../bench/actions { job }
 import ./helpers/answers { agreed_plan, first_plan }
 import ./helpers/model { World, activity_of, random_world }
 import ./helpers/planted_worlds { planted_world }
 import ./helpers/rewording { jumbled }
-import ./helpers/samples { job, pouring, valve, window }
+import ./helpers/samples { pouring, valve, window }
 import ./helpers/windowed_worlds { worlds_with_windows }
 
 test "a hold can only be late if its pour is too" {

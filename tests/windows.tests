@@ -1,9 +1,10 @@
 // Examples of actions that have an earliest start or a due tick.
 
 import overlap { Action, Endpoint, OutsideEvent, Problem, Run, Tick, max_tick }
+import ../bench/actions { holder, job, machine_job }
 import ../bench/workloads { bookings, vigil_with_relief }
 import ./helpers/answers { agreed_plan, shortest_plan }
-import ./helpers/samples { holder, job, machine_job, two_ways }
+import ./helpers/samples { two_ways }
 
 fn cutting(earliest_start: Tick, due: Tick? = none) -> Problem {
   at_end = Endpoint { adds: ["piece"] }

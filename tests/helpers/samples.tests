@@ -1,31 +1,7 @@
 // Small problems that several tests share.
 
-import overlap { Action, Endpoint, Fact, Length, OutsideEvent, Problem, Tick }
-
-// An action that needs some facts throughout, and ends by adding "NAME done".
-pub fn job(name: Str, duration: Length, take throughout: List<Fact> = []) -> Action {
-  Action { name, duration, throughout, at_end: Endpoint { adds: ["{name} done"] } }
-}
-
-// A job that has the one machine to itself.
-pub fn machine_job(name: Str, duration: Length) -> Action {
-  Action {
-    name,
-    duration,
-    at_start: Endpoint { needs: ["machine free"], removes: ["machine free"] },
-    at_end: Endpoint { adds: ["machine free", "{name} done"] },
-  }
-}
-
-// An action that makes a fact hold for as long as it runs.
-pub fn holder(name: Str, duration: Length, fact: Str) -> Action {
-  Action {
-    name,
-    duration,
-    at_start: Endpoint { adds: [fact] },
-    at_end: Endpoint { removes: [fact] },
-  }
-}
+import overlap { Action, Endpoint, Length, OutsideEvent, Problem, Tick }
+import ../../bench/actions { holder, job }
 
 pub fn window(fact: Str, opens: Tick, closes: Tick) -> List<OutsideEvent> {
   [OutsideEvent { at: opens, adds: [fact] }, OutsideEvent { at: closes, removes: [fact] }]
@@ -52,17 +28,6 @@ pub fn valve() -> Problem {
     outside_events: [OutsideEvent { at: 10, adds: ["water on"] }],
     goal: ["tank full"],
     deadline: 20,
-  }
-}
-
-// An action that lights a lamp as it starts, and needs it in order to end, which puts it out. Two
-// of them can keep each other going forever, each lighting the lamp for the other's end.
-pub fn watch(name: Str, duration: Length) -> Action {
-  Action {
-    name,
-    duration,
-    at_start: Endpoint { adds: ["lit"] },
-    at_end: Endpoint { needs: ["lit"], adds: ["{name} done"], removes: ["lit"] },
   }
 }
 
