@@ -2,7 +2,7 @@ import random { Rng }
 import ../bench/workloads
 import ../tests/helpers/model { Activity, Change, World }
 import ../tests/helpers/rewording { jumbled }
-import ../tests/helpers/site_worlds { site }
+import ../tests/helpers/site_worlds { bare_site }
 import ../tests/helpers/windowed_worlds { with_windows }
 
 // `find_runs` wouldn't split problems that are small enough for the model, since they're easy.
@@ -26,9 +26,8 @@ test "the pieces' plans fit together and start early, for any deadline that can 
   set_time_limit(120s)
   var rng = random.new(seed)
   for _ in 0..5 {
-    nothing = World { initial: 0, activities: [], outside: [], goal: 0, deadline: 15 }
     steps = rng.between(1, 3)
-    world = site(nothing, steps, 5 - steps, edit rng)
+    world = bare_site(steps, 5 - steps, edit rng)
     expect_pieces_to_fit(world, edit rng)
     expect_pieces_to_fit(with_windows(world, edit rng), edit rng)
   }

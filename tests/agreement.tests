@@ -24,10 +24,7 @@ test "the search ends, though two jobs could keep each other going forever" {
 test "lists may be out of order or repeat a fact, and outside events may share a tick" (seed: u64) {
   set_time_limit(120s)
   var rng = random.new(seed)
-  for _ in 0..worlds_per_seed {
-    world = random_world(edit rng)
-    expect_agreement(world, jumbled(world.problem(), edit rng))
-  }
+  compare_jumbled(List.filled_by(worlds_per_seed, _ => random_world(edit rng)), edit rng)
 }
 
 test "they agree on worlds that are built around a plan, and on near misses" (seed: u64) {
@@ -45,36 +42,25 @@ test "they agree on such worlds with up to six actions and twelve facts" {
 test "they agree on how soon a machine's jobs can be done, and on near misses" (seed: u64) {
   set_time_limit(120s)
   var rng = random.new(seed)
-  for _ in 0..20 {
-    world = nearly_a_machine(edit rng)
-    expect_agreement(world, jumbled(world.problem(), edit rng))
-  }
+  compare_jumbled(List.filled_by(20, _ => nearly_a_machine(edit rng)), edit rng)
 }
 
 test "they agree when a machine's jobs are only needed by other jobs" (seed: u64) {
   set_time_limit(120s)
   var rng = random.new(seed)
-  for _ in 0..20 {
-    world = linked_jobs(edit rng)
-    expect_agreement(world, jumbled(world.problem(), edit rng))
-  }
+  compare_jumbled(List.filled_by(20, _ => linked_jobs(edit rng)), edit rng)
 }
 
 test "they agree on separate chores that wait for the same outside events" (seed: u64) {
   set_time_limit(120s)
   var rng = random.new(seed)
-  for _ in 0..5 {
-    world = chores_on_shifts(edit rng)
-    expect_agreement(world, jumbled(world.problem(), edit rng))
-  }
+  compare_jumbled(List.filled_by(5, _ => chores_on_shifts(edit rng)), edit rng)
 }
 
 test "they agree when actions have earliest starts and due ticks" (seed: u64) {
   set_time_limit(120s)
   var rng = random.new(seed)
-  for world in worlds_with_windows(edit rng) {
-    expect_agreement(world, jumbled(world.problem(), edit rng))
-  }
+  compare_jumbled(worlds_with_windows(edit rng), edit rng)
 }
 
 // Worlds like these are rare. Each loses its plans if `has_seen_better` is a little too eager.
@@ -115,6 +101,10 @@ test "a plan for up to sixteen actions is never ruled out" {
   }
 
   expect solved >= 30
+}
+
+fn compare_jumbled(worlds: [World], edit rng: Rng) {
+  for world in worlds { expect_agreement(world, jumbled(world.problem(), edit rng)) }
 }
 
 fn compare_planted(edit rng: Rng, size: Size) {

@@ -5,14 +5,13 @@ import random { Rng }
 import ./helpers/model { Change, Facts, World, random_world }
 import ./helpers/planted_worlds { nearly_a_machine, planted_world }
 import ./helpers/rewording { jumbled, stretched }
-import ./helpers/site_worlds { site }
+import ./helpers/site_worlds { bare_site }
 import ./helpers/windowed_worlds { worlds_with_windows }
 
 fn small_worlds(edit rng: Rng) -> List<World> {
-  nothing = World { initial: 0, activities: [], outside: [], goal: 0, deadline: 15 }
   List.filled_by(20, _ => random_world(edit rng))
     + List.filled_by(3, i => planted_world(edit rng, 2 + i).world)
-    + [nearly_a_machine(edit rng), site(nothing, 3, 2, edit rng)]
+    + [nearly_a_machine(edit rng), bare_site(3, 2, edit rng)]
 }
 
 test "with no limit, the model's shortest finish is found to within the tolerance" (seed: u64) {

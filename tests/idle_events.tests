@@ -5,9 +5,9 @@ import overlap { BestPlan, Fact, OutsideEvent, Plan, Problem, Run, Tick }
 import random { Rng }
 import ../bench/workloads { calendar, classic_shop, on_shift }
 import ./helpers/answers { agreed_plan }
-import ./helpers/model { World, random_world }
+import ./helpers/model { random_world }
 import ./helpers/samples { valve }
-import ./helpers/site_worlds { site }
+import ./helpers/site_worlds { bare_site }
 import ./helpers/windowed_worlds { worlds_with_windows }
 
 test "a calendar that can't matter doesn't change the shop's shortest plan" {
@@ -39,10 +39,9 @@ test "events that contradict each other are refused, even after the deadline" {
 test "no call's answer changes, at any limit" (seed: u64) {
   set_time_limit(120s)
   var rng = random.new(seed)
-  nothing = World { initial: 0, activities: [], outside: [], goal: 0, deadline: 15 }
   worlds = List.filled_by(10, _ => random_world(edit rng))
     + worlds_with_windows(edit rng)
-    + [site(nothing, 2, 3, edit rng)]
+    + [bare_site(2, 3, edit rng)]
 
   for world in worlds {
     problem = world.problem()

@@ -32,7 +32,7 @@ test "a job needn't fit if there's another way to get its result" {
 
 test "the jobs that have to run are ruled out at once just when they don't fit" (seed: u64) {
   set_time_limit(120s)
-  var rng = random.new(seed), problem = workshop(rng.between(2, 40), 1, 0), busy_until = -1
+  var rng = random.new(seed), problem = workshop(rng.between(2, 40), 1), busy_until = -1
   for i, edit action in problem.actions {
     action.duration = rng.between(1, 1 << rng.between(1, 50))
     if rng.chance(0.3) { action.at_start.adds.push("begun {i}") }
@@ -68,7 +68,7 @@ test "that holds however many jobs there are, and however long" {
 }
 
 test "jobs that overfill their window are ruled out at once, whatever the others' windows are" {
-  var problem = Problem { ..workshop(30, 1, 0), deadline: none }
+  var problem = workshop(30, 1)
   for edit action in problem.actions[..5] { action.earliest_start = 1000 }
   for i, edit action in problem.actions[10..] {
     action.earliest_start = 100 + i
@@ -82,7 +82,7 @@ test "jobs that overfill their window are ruled out at once, whatever the others
 }
 
 test "the bound counts a machine's work from when its jobs can start" {
-  var problem = Problem { ..workshop(30, 1, 0), deadline: none }
+  var problem = workshop(30, 1)
   for edit action in problem.actions[10..] { action.earliest_start = 200 }
 
   best = overlap.find_shortest_plan(problem, max_states: 100)

@@ -7,10 +7,6 @@ import ./helpers/answers { shortest_plan }
 import ./helpers/rewording { stretched }
 import ./helpers/samples { two_ways, workshop }
 
-fn open_workshop(jobs: Size, machines: Size) -> Problem {
-  Problem { ..workshop(jobs, machines, 0), deadline: none }
-}
-
 // Returns none if the shortest finish isn't settled.
 fn settled(problem: Problem, max_states: Size? = 100_000) -> Tick? {
   best = overlap.find_shortest_plan(problem, max_states)
@@ -78,22 +74,22 @@ test "a set-up that thirty chores share is done the quick way" {
 
 test "jobs are spread over the machines" {
   set_time_limit(120s)
-  expect settled(open_workshop(30, 1)) == 329
-  expect settled(open_workshop(6, 2), max_states: none) == 32
+  expect settled(workshop(30, 1)) == 329
+  expect settled(workshop(6, 2), max_states: none) == 32
 
-  best = overlap.find_shortest_plan(open_workshop(9, 3))
+  best = overlap.find_shortest_plan(workshop(9, 3))
   expect best.plan.finish == 32 and 10 <= best.bound <= 32
 }
 
 test "a long job settles a problem whose other work is hard" {
-  var problem = open_workshop(9, 3)
+  var problem = workshop(9, 3)
   problem.actions.push(job("cure", 100))
   problem.goal.push("cure done")
   expect settled(problem) == 100
 }
 
 test "so does a long wait for a door" {
-  var problem = open_workshop(9, 3)
+  var problem = workshop(9, 3)
   problem.initial.push("door open")
   problem.goal.push("door open")
   problem.outside_events = [
@@ -107,7 +103,7 @@ test "so does a long wait for a door" {
 // It takes a search to see that the van has to come back, since it's at home to begin with.
 test "the bound allows for a round trip, beside other work that's hard" {
   set_time_limit(120s)
-  var problem = open_workshop(9, 3)
+  var problem = workshop(9, 3)
   for (from, to) in [("home", "town"), ("town", "home")] {
     problem.actions.push(Action {
       name: "drive to {to}",

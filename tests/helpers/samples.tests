@@ -32,7 +32,7 @@ pub fn valve() -> Problem {
 }
 
 // Jobs of 10 ticks, each of which can be done on any one of the machines.
-pub fn workshop(jobs: Size, machines: Size, deadline: Tick) -> Problem {
+pub fn workshop(jobs: Size, machines: Size, deadline: Tick? = none) -> Problem {
   var problem = Problem { goal: List.filled_by(jobs, i => "done {i}"), deadline }
   problem.initial = List.filled_by(machines, i => "machine {i} free")
   for i in 0..jobs {

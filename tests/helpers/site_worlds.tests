@@ -33,6 +33,12 @@ pub fn site(take work: World, steps: Size, chores: Size, edit rng: Rng) -> World
   work
 }
 
+// A site with just its set-up and its chores, which have 15 ticks.
+pub fn bare_site(steps: Size, chores: Size, edit rng: Rng) -> World {
+  no_work = World { initial: 0, activities: [], outside: [], goal: 0, deadline: 15 }
+  site(no_work, steps, chores, edit rng)
+}
+
 // Four chores wait for two facts that outside events change, and some for the first chore too. The
 // goal may include those facts, and outside events may undo a chore.
 pub fn chores_on_shifts(edit rng: Rng) -> World {
