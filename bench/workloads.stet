@@ -192,112 +192,6 @@ pub fn vigil_with_relief(earliest_start: Tick) -> Problem {
   Problem { actions: [first, watch("a", 10), watch("b", 10), relief], goal: ["first done"] }
 }
 
-// Each job's operations, as (machine, duration). The shortest plan for them finishes at 549.
-const routes: [[(Int, Int); 6]; 6] = [
-  [(2, 9), (0, 29), (1, 59), (3, 69), (5, 29), (4, 59)],
-  [(1, 79), (2, 49), (4, 99), (5, 99), (0, 99), (3, 39)],
-  [(2, 49), (3, 39), (5, 79), (0, 89), (1, 9), (4, 69)],
-  [(1, 49), (0, 49), (2, 49), (3, 29), (4, 79), (5, 89)],
-  [(2, 89), (1, 29), (4, 49), (5, 39), (0, 29), (3, 9)],
-  [(1, 29), (3, 29), (5, 89), (0, 99), (4, 39), (2, 9)],
-]
-
-pub fn classic_shop() -> Problem {
-  var problem = Problem { initial: numbered("machine", 6), goal: [] }
-  for part, route in routes {
-    problem.initial.push("job {part} at stage 0")
-    problem.goal.push("job {part} at stage {route.size}")
-    for stage, (machine, duration) in route {
-      taken: List<Fact> = ["machine {machine}", "job {part} at stage {stage}"]
-      problem.actions.push(Action {
-        name: "job {part} on machine {machine}",
-        duration,
-        at_start: Endpoint { needs: taken, removes: taken },
-        at_end: Endpoint { adds: ["machine {machine}", "job {part} at stage {stage + 1}"] },
-      })
-    }
-  }
-
-  problem
-}
-
-pub fn all_due(take problem: Problem, due: Tick) -> Problem {
-  for edit action in problem.actions { action.due = due }
-  problem
-}
-
-// Puts problems that have no deadline into one.
-pub fn joined(problems: [Problem]) -> Problem {
-  Problem {
-    initial: problems.flat_map(problem => problem.initial),
-    actions: problems.flat_map(problem => problem.actions),
-    outside_events: problems.flat_map(problem => problem.outside_events),
-    goal: problems.flat_map(problem => problem.goal),
-  }
-}
-
-// Gives each problem names of its own, and puts them all into one.
-pub fn side_by_side(problems: [Problem]) -> Problem {
-  joined(List.filled_by(problems.size, i => renamed(problems[i], "{i}: ")))
-}
-
-fn renamed(take problem: Problem, prefix: Str) -> Problem {
-  rename(edit problem.initial, prefix)
-  rename(edit problem.goal, prefix)
-  for edit action in problem.actions {
-    action.name = "{prefix}{action.name}"
-    rename_endpoint(edit action.at_start, prefix)
-    rename(edit action.throughout, prefix)
-    rename_endpoint(edit action.at_end, prefix)
-  }
-
-  for edit event in problem.outside_events {
-    rename(edit event.adds, prefix)
-    rename(edit event.removes, prefix)
-  }
-
-  problem
-}
-
-fn rename_endpoint(edit endpoint: Endpoint, prefix: Str) {
-  rename(edit endpoint.needs, prefix)
-  rename(edit endpoint.adds, prefix)
-  rename(edit endpoint.removes, prefix)
-}
-
-fn rename(edit facts: List<Fact>, prefix: Str) { facts = facts.map(fact => "{prefix}{fact}") }
-
-// Makes every action wait for the site to be unlocked.
-pub fn after_set_up(take problem: Problem) -> Problem {
-  for edit action in problem.actions { action.at_start.needs.push("unlocked") }
-  problem.actions.push(Action {
-    name: "unlock",
-    duration: 5,
-    at_end: Endpoint { adds: ["unlocked"] },
-  })
-
-  problem
-}
-
-// Makes every action wait for a delivery, in place of its earliest start.
-pub fn with_deliveries(take problem: Problem) -> Problem {
-  for edit action in problem.actions {
-    parts = "parts for {action.name}"
-    problem.outside_events.push(OutsideEvent { at: action.earliest_start, adds: [parts] })
-    action.at_start.needs.push(parts)
-    action.earliest_start = 0
-  }
-
-  problem
-}
-
-// Makes every action need the shift, which is on to begin with.
-pub fn on_shift(take problem: Problem) -> Problem {
-  problem.initial.push("on shift")
-  for edit action in problem.actions { action.throughout.push("on shift") }
-  problem
-}
-
 // Each part is melted, and poured into a mold that's been packed, while another worker holds the
 // gate open. Ticks are minutes, and only the furnaces work outside the five day shifts.
 pub fn foundry(part_count: Size, furnace_count: Size, worker_count: Size) -> Problem {

@@ -3,7 +3,9 @@
 
 import overlap { Problem }
 import ../bench/measuring { time_of }
-import ../bench/workloads { calendar, classic_shop, job_shop, on_shift, rush_orders }
+import ../bench/shops { classic_shop }
+import ../bench/variations { on_shift }
+import ../bench/workloads { calendar, job_shop, rush_orders }
 
 data Slowed { title: Text, without: Duration, with_calendar: Duration }
 data Changed { title: Text }

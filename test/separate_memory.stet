@@ -4,9 +4,8 @@
 import overlap { OutsideEvent, Plan, Problem }
 import random
 import ../bench/measuring
-import ../bench/workloads {
-  after_set_up, busy_machines, calendar, daily_chores, loose_jobs, on_shift,
-}
+import ../bench/variations { after_set_up, joined, on_shift, side_by_side, with_deliveries }
+import ../bench/workloads { busy_machines, calendar, daily_chores, loose_jobs }
 
 data TooCostly { title: Text, took: Duration, megabytes: Int }
 data WrongPlan { title: Text }
@@ -27,10 +26,10 @@ fn check_kinds() {
   truck = Problem { outside_events: [OutsideEvent { at: 100, adds: ["truck"] }], goal: ["truck"] }
   kinds = [
     ("jobs on shift", shifts),
-    ("jobs and a truck", workloads.joined([loose_jobs(3000), truck])),
-    ("jobs with deliveries", workloads.with_deliveries(loose_jobs(3000))),
+    ("jobs and a truck", joined([loose_jobs(3000), truck])),
+    ("jobs with deliveries", with_deliveries(loose_jobs(3000))),
     ("daily chores", daily_chores(2000)),
-    ("cellars", workloads.side_by_side(List.filled(1000, workloads.cellar(1, 2)))),
+    ("cellars", side_by_side(List.filled(1000, workloads.cellar(1, 2)))),
   ]
 
   var rng = random.new(1)

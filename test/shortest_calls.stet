@@ -3,7 +3,8 @@
 
 import overlap { BestPlan, Problem, Tick }
 import random
-import ../bench/workloads { classic_shop, foundry }
+import ../bench/shops { classic_shop }
+import ../bench/workloads { foundry }
 
 data FellShort { title: Text, finish: Tick, bound: Tick, took: Duration }
 

@@ -3,7 +3,9 @@
 
 import overlap { BestPlan, Fact, OutsideEvent, Plan, Problem, Run, Tick }
 import random { Rng }
-import ../bench/workloads { calendar, classic_shop, on_shift }
+import ../bench/shops { classic_shop }
+import ../bench/variations { on_shift }
+import ../bench/workloads { calendar }
 import ./helpers/answers { agreed_plan }
 import ./helpers/model { random_world }
 import ./helpers/samples { valve }

@@ -3,7 +3,9 @@
 import overlap { Length, OutsideEvent, Problem, Tick }
 import random
 import ../bench/actions { job }
-import ../bench/workloads { all_due, classic_shop, daily_chores, joined, on_shift, with_deliveries }
+import ../bench/shops { classic_shop }
+import ../bench/variations { all_due, joined, on_shift, with_deliveries }
+import ../bench/workloads { daily_chores }
 import ./helpers/model { Change, Facts, World, random_world }
 import ./helpers/planted_worlds { planted_world }
 import ./helpers/rewording { jumbled }

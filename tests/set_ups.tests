@@ -3,7 +3,8 @@
 import overlap { OutsideEvent, Problem, Tick }
 import random
 import ../bench/actions { job, machine_job }
-import ../bench/workloads { after_set_up, daily_chores, with_deliveries }
+import ../bench/variations { after_set_up, with_deliveries }
+import ../bench/workloads { daily_chores }
 import ./helpers/model { random_world }
 import ./helpers/planted_worlds { planted_world }
 import ./helpers/rewording { jumbled }

@@ -2,7 +2,8 @@
 
 import overlap { Action, Endpoint, OutsideEvent, Problem, Tick }
 import ../bench/actions { job }
-import ../bench/workloads { classic_shop, foundry }
+import ../bench/shops { classic_shop }
+import ../bench/workloads { foundry }
 import ./helpers/answers { shortest_plan }
 import ./helpers/rewording { stretched }
 import ./helpers/samples { two_ways, workshop }
