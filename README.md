@@ -179,9 +179,9 @@ Nothing else is proved about the search, or about how its answer becomes start t
   - `find_shortest_plan` is compared with the model on random problems of up to 5 actions, with and without windows, and with many limits and tolerances. The same runs check that it's no worse than `find_plan`, or than with a smaller limit.
   - Such problems must still be settled when their times are stretched almost to 2^60.
   - On problems of up to 16 actions, the bound must not pass a known plan's finish.
-  - It must equal the length of a random chain of steps. Otherwise, how good the plan and the bound are is tested by examples, and test/shortest_calls.stet times the largest.
+  - It must equal the length of a random chain of steps. Otherwise, how good the plan and the bound are is tested by examples, and test/shortest_plans.stet times the largest.
 - Outside events that can't matter change no call's answer. That's tried on random problems at several limits, and test/idle_calendars.stet times it with 200,000 events.
 - Each step starts as early as its order and the earliest starts allow. That's compared with the same model.
-- Three or four jobs that can keep each other going get through 100,000 states in under 10 s, or return a plan of up to 2,000 steps (test/short_calls.stet).
+- Three or four jobs that can keep each other going get through 100,000 states in under 10 s, or return a plan of up to 2,000 steps (test/looping_jobs.stet).
 - The order of the goal's facts hardly affects how long a call takes (test/goal_orders.stet).
 - `max_states` and its default, and the details in an `InvalidProblem` or a `Flaw`, are tested by examples alone.

@@ -46,7 +46,7 @@ test "jobs keep each other going when they have to, among others that don't" {
   expect overlap.find_plan(problem, max_states: 10_000).finish == 201
 }
 
-// test/short_calls.stet times these.
+// test/looping_jobs.stet times these.
 test "jobs that keep each other going in vain use up the limit, or are ruled out before it" {
   set_time_limit(120s)
   at = each(86_400, 1_000_000_000)

@@ -1,4 +1,4 @@
-// Examples of the shortest plan and its bound. test/shortest_calls.stet has the largest.
+// Examples of the shortest plan and its bound. test/shortest_plans.stet has the largest.
 
 import overlap { Action, Endpoint, OutsideEvent, Problem, Tick }
 import ../bench/actions { job }

@@ -1,7 +1,9 @@
-// Checks that `max_states` keeps a small call short. Only a built program has a real clock.
+// Checks that `max_states` keeps a call short when a few jobs can keep each other going. Only a
+// built program has a real clock.
 
 import overlap { Action, Endpoint, Fact, OutsideEvent, Problem }
 import random { Rng }
+import ../bench/measuring { time_of }
 import ../bench/workloads { vigil, vigil_with_relief }
 
 data TooSlow { title: Text, took: Duration }
@@ -9,9 +11,10 @@ data TooSlow { title: Text, took: Duration }
 // Each of these calls takes a second or so. If a state's cost grew with their number, it would take
 // minutes.
 fn check(title: Str, problem: Problem) fails TooSlow {
-  began = Clock.monotonic()
-  _ = some(overlap.find_plan(problem)) catch _ { none }
-  took = Clock.monotonic() - began
+  took = time_of(() => {
+    _ = some(overlap.find_plan(problem)) catch _ { none }
+  })
+
   if took > 10s { fail TooSlow { title, took } }
 }
 

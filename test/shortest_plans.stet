@@ -3,18 +3,22 @@
 
 import overlap { BestPlan, Problem, Tick }
 import random
+import ../bench/measuring { time_of }
 import ../bench/shops { classic_shop }
 import ../bench/workloads { foundry }
 
-data FellShort { title: Text, finish: Tick, bound: Tick, took: Duration }
+data FellShort { title: Text, finish: Tick, bound: Tick }
+data TooSlow { title: Text, took: Duration }
 
 fn check(title: Str, problem: Problem, allowed: Duration, is_good: fn(BestPlan) -> Bool) {
-  began = Clock.monotonic()
-  best = overlap.find_shortest_plan(problem)
-  took = Clock.monotonic() - began
-  if took > allowed or not is_good(best) {
-    fail FellShort { title, finish: best.plan.finish, bound: best.bound, took }
-  }
+  took = time_of(() => {
+    best = overlap.find_shortest_plan(problem)
+    if not is_good(best) {
+      fail FellShort { title, finish: best.plan.finish, bound: best.bound }
+    }
+  })
+
+  if took > allowed { fail TooSlow { title, took } }
 }
 
 fn main() {
