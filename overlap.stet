@@ -2,9 +2,9 @@
 
 pub module
 
+import ./planner/budgets { Budget }
 import ./planner/network { Times }
 import ./planner/planning
-import ./planner/search { Budget }
 import ./planner/shortening
 import ./plans
 import ./problems
@@ -28,7 +28,7 @@ pub type Flaw = replaying.Flaw
 pub type Plan = plans.Plan
 pub type Step = plans.Step
 pub type BestPlan = plans.BestPlan
-pub type NoPlan = search.NoPlan
+pub type NoPlan = budgets.NoPlan
 
 // Finds a plan that reaches the goal by its deadline, though not always the shortest. A hard
 // problem can take exponential time and memory, and `max_states` says when to give up. Pass `none`

@@ -5,10 +5,11 @@ import ../problems { OutsideEvent, Problem }
 import ../replaying { Flaw, Run }
 import ./batching
 import ./bounding
+import ./budgets { Budget, NoPlan, patience }
 import ./machines
 import ./numbering { EventId, Task }
 import ./scheduling { Schedule }
-import ./search { Budget, NoPlan }
+import ./search
 import ./splitting { Group, Piece, Split }
 import ./trimming
 
@@ -65,26 +66,11 @@ fn plan_group(split: Split, group: Group, edit budget: Budget) -> List<Run> fail
 
   if is_scattered {
     states = patience * (2 * whole.actions.size + whole.outside_events.size)
-    if try_in_pieces(split, group, states, edit budget) is some(runs) { return runs }
+    found = budget.lend(states, (edit loan) => plan_in_pieces(split, group, edit loan))
+    if found is some(runs) { return runs }
   }
 
   try_briefly(whole, edit budget) else plan_in_pieces(split, group, edit budget)
-}
-
-// Returns none if that takes more than this many states.
-fn try_in_pieces(split: Split, group: Group, states: Size, edit budget: Budget) -> List<Run>?
-    fails NoPlan {
-  claim budget.follows(old budget)
-
-  var share = budget.share(states), is_impossible = false
-  runs = some(plan_in_pieces(split, group, edit share)) catch reason {
-    is_impossible = reason is :impossible
-    none
-  }
-
-  budget.spent = share.spent
-  if is_impossible { fail :impossible }
-  runs
 }
 
 fn try_briefly(part: Problem, edit budget: Budget) -> List<Run>? fails NoPlan {
@@ -168,19 +154,19 @@ fn Draft.rest_of(self, piece: Piece) -> Problem {
 
 fn Draft.fit(self, piece: Piece, edit budget: Budget) -> List<Run>? fails NoPlan {
   task = Task.new(@rest_of(piece))
-  if search.try_within(task, patience * task.events.size, edit budget) is some(sequence) {
-    return runs_of(task, sequence)
-  }
+  if try_within(task, patience * task.events.size, edit budget) is some(runs) { return runs }
 
   // Either the piece can't be done at all, or this shows how hard it is.
   spent_before = budget.spent
   _ = @plan_afresh(piece, edit budget)
-  runs_of(task, try search.try_within(task, patience * (budget.spent - spent_before), edit budget))
+  try_within(task, patience * (budget.spent - spent_before), edit budget)
 }
 
-// It can take far longer to rule out a fit than to plan another set-up. So we try only this many
-// times the states that a fit, or a group's pieces, should take.
-const patience = 4
+// Returns none if there's no plan, or if it takes more than this many states to find.
+fn try_within(task: Task, states: Size, edit budget: Budget) -> List<Run>? {
+  found = budget.lend(states, (edit loan) => search.find_sequence(task, edit loan)) catch _ { none }
+  runs_of(task, try found)
+}
 
 // Returns what the piece's actions add, in the runs so far. They remove nothing that the rest uses.
 fn Draft.events_in(self, piece: Piece) -> List<OutsideEvent> {

@@ -2,6 +2,7 @@
 
 import random { Rng }
 import ../problems { Tick }
+import ./budgets { Budget, NoPlan }
 import ./estimates
 import ./frontiers { Frontier, Move, Rank }
 import ./gating { Gates }
@@ -9,20 +10,6 @@ import ./numbering { EventId, Task }
 import ./rivals { Rivals }
 import ./situations { Situation, SituationKey }
 import ./timings { Timing }
-
-pub type NoPlan =
-  | impossible
-  // The search reached its `max_states`, so there may or may not be a plan.
-  | gave_up(Size)
-
-NoPlan is Shown {
-  fn text(self) -> Text {
-    match self {
-      :impossible => "no plan reaches the goal in time"
-      :gave_up(limit) => "the search gave up at max_states = {limit}, though a plan may exist"
-    }
-  }
-}
 
 data State {
   situation: Situation,
@@ -49,24 +36,6 @@ type Search {
   by_situation: Map<SituationKey, Rivals> = Map(),
   frontier: Frontier = Frontier.new(),
   has_looped: Bool = false,
-}
-
-// How many states all the searches for one call may try, and have tried.
-pub data Budget { limit: Size?, spent: Size = 0 }
-
-// Whether this budget could come of spending from an earlier one, without going over its limit.
-pub spec fn Budget.follows(self, earlier: Budget) -> Bool {
-  @limit == earlier.limit
-    and earlier.spent <= @spent
-    and if @limit is some(limit) and earlier.spent <= limit { @spent <= limit }
-}
-
-pub fn Budget.is_used_up(self) -> Bool { @spent == @limit }
-
-// Returns a budget for at most this many more states. Its `spent` has to be copied back afterward.
-pub fn Budget.share(self, states: Size) -> Budget {
-  limit = @spent + states
-  Budget { ..self, limit: min(limit, @limit else limit) }
 }
 
 // One search runs to the end, so it finds a sequence if there is one. But under a tight deadline,
@@ -98,14 +67,6 @@ pub fn try_briefly(task: Task, edit budget: Budget) -> List<EventId>? fails NoPl
   gates = Gates.new(task)
   var search = Search.new(task, gates, List.filled(task.events.size, 0))
   search.take_turn(edit budget)
-}
-
-// Returns none if there's no sequence, or if it takes more than this many states to find.
-pub fn try_within(task: Task, states: Size, edit budget: Budget) -> List<EventId>? {
-  var share = budget.share(states)
-  sequence = some(find_sequence(task, edit share)) catch _ { none }
-  budget.spent = share.spent
-  sequence
 }
 
 // A job's duration gives them a scale that suits the problem.

@@ -7,8 +7,8 @@
 import ../problems { Action, Problem, Tick }
 import ../replaying { Run }
 import ./bounding
+import ./budgets { Budget, NoPlan }
 import ./planning
-import ./search { Budget, NoPlan }
 import ./splitting { Split }
 
 // The shortest plan so far, and a tick before which no plan can finish.
@@ -37,6 +37,9 @@ data Pursuit {
   stride: Int = 0,
 }
 
+// What a try showed about its deadline.
+type Verdict = met(List<Run>) | ruled_out | undecided
+
 // An aim's allowance is multiplied by this when it gives up. Each try starts afresh, so faster
 // growth repeats less work, but it keeps the other aims waiting longer.
 const growth = 4
@@ -55,21 +58,26 @@ pub fn shorten(problem: Problem, tolerance: Tick, edit budget: Budget) -> Best f
   runs = planning.find_runs(problem, edit budget).sorted_by(run => run.start)
   finish = finish_of(problem, runs)
 
-  // Every try is for an earlier finish, so nothing after this one matters to them.
-  shorter = Problem { ..problem, deadline: finish }.without_idle_events()
-  var best = Best { runs, finish, bound: bounding.plain_bound(shorter, finish) }
+  // Every try is for an earlier finish, so the outside events after this one are idle for them all.
+  relevant = Problem { ..problem, deadline: finish }.without_idle_events()
+  var best = Best { runs, finish, bound: bounding.plain_bound(relevant, finish) }
 
   // This is enough to play the plan's events, and make as many mistakes.
-  allowance = 2 * (2 * runs.size + shorter.outside_events.size) + 1
+  allowance = 2 * (2 * runs.size + relevant.outside_events.size) + 1
   var pursuits = Aim.all.map(aim => Pursuit { aim, allowance })
   while best.finish - best.bound > tolerance and not budget.is_used_up() {
     invariant best.is_for(problem) and budget.follows(old budget)
 
     edit pursuit = pursuits.min_by(each => each.cost / each.aim.weight) else panic("there are aims")
-    var share = budget.share(pursuit.allowance)
-    is_decided = best.try_deadline(problem, shorter, pursuit.deadline(best, tolerance), edit share)
-    pursuit.note_try(is_decided, share.spent - budget.spent, best.finish - best.bound)
-    budget.spent = share.spent
+    deadline = pursuit.deadline(best, tolerance)
+    spent_before = budget.spent
+    verdict = try_deadline(relevant, deadline, pursuit.allowance, edit budget)
+    best.learn(problem, deadline, verdict)
+    pursuit.note_try(
+      verdict is not :undecided,
+      budget.spent - spent_before,
+      best.finish - best.bound,
+    )
   }
 
   best
@@ -80,33 +88,34 @@ fn small_groups_first(problem: Problem) -> List<Action> {
   Split.new(problem).groups.sorted_by(group => group.actions.size).flat_map(group => group.actions)
 }
 
-// Plans `shorter`, and replays what it finds against the whole problem. Returns false if the try
-// gave up, which says nothing about the bound.
-fn Best.try_deadline(
-  edit self,
-  problem: Problem,
-  shorter: Problem,
-  deadline: Tick,
-  edit budget: Budget,
-) -> Bool {
-  claim if (old self).is_for(problem) { @is_for(problem) }
+fn try_deadline(problem: Problem, deadline: Tick, states: Size, edit budget: Budget) -> Verdict {
   claim budget.follows(old budget)
 
   hurried = Problem {
-    ..shorter,
-    actions: small_groups_first(shorter),
-    deadline: bounding.last_chance(shorter, deadline),
+    ..problem,
+    actions: small_groups_first(problem),
+    deadline: bounding.last_chance(problem, deadline),
   }
 
-  runs = planning.find_runs(hurried, edit budget) catch reason {
-    if reason is :gave_up(_) { return false }
-    @bound = deadline + 1
-    return true
+  found = budget.lend(states, (edit loan) => planning.find_runs(hurried, edit loan)) catch _ {
+    return :ruled_out
   }
 
-  @runs = runs.sorted_by(run => run.start)
-  @finish = finish_of(problem, @runs)
-  true
+  :met(found else return :undecided)
+}
+
+// A try that gave up says nothing about the bound.
+fn Best.learn(edit self, problem: Problem, deadline: Tick, verdict: Verdict) {
+  claim if (old self).is_for(problem) { @is_for(problem) }
+
+  match verdict {
+    :met(runs) => {
+      @runs = runs.sorted_by(run => run.start)
+      @finish = finish_of(problem, @runs)
+    }
+    :ruled_out => @bound = deadline + 1
+    :undecided => {}
+  }
 }
 
 fn finish_of(problem: Problem, runs: [Run]) -> Tick {
