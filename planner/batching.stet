@@ -55,9 +55,30 @@ fn room_for(split: Split, actions: [Action]) -> Int {
   min(waits, most_actions)
 }
 
+// Tries each batch in turn. If an attempt returns false, the batch's halves are tried in its place,
+// which soon leaves the hard members by themselves. Stops at the first member that's refused even
+// then, and returns it.
+pub fn try_by_halves<E>(
+  batches: [Batch],
+  size_of: fn(Size) -> Int,
+  attempt: fn(Batch) -> Bool fails E,
+) -> Size? fails E {
+  var pending = batches.reversed()
+  while pending.pop() is some(batch) {
+    if attempt(batch) { continue }
+    if batch is [index] { return index }
+
+    half = middle(batch.map(index => size_of(index)))
+    pending.push(copy batch[half..])
+    pending.push(copy batch[..half])
+  }
+
+  none
+}
+
 // Returns where to cut a batch that isn't easy, given its shares' sizes. The large ones are the
 // likeliest to be hard, so they weigh much more, and are soon by themselves.
-pub fn middle(sizes: [Int]) -> Size {
+fn middle(sizes: [Int]) -> Size {
   require sizes.size >= 2
   claim 1 <= result < sizes.size
 

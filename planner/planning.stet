@@ -3,7 +3,7 @@
 import bitset { BitSet }
 import ../problems { OutsideEvent, Problem }
 import ../replaying { Flaw, Run }
-import ./batching
+import ./batching { Batch }
 import ./bounding
 import ./budgets { Budget, NoPlan, patience }
 import ./machines
@@ -25,11 +25,7 @@ pub fn find_runs(given: Problem, edit budget: Budget) -> List<Run> fails NoPlan 
     // A hard part mustn't use up the states before we get to one that plainly can't be done.
     if bounding.is_plainly_impossible(task) { fail :impossible }
 
-    var runs = List<Run>()
-    for batch in batching.batches(split, split.groups.map(group => group.actions)) {
-      runs.append(plan_groups(split, batch.map(index => split.groups[index]), edit budget))
-    }
-
+    runs = plan_groups(split, edit budget)
     if reach_goal_together(problem, runs) { return runs }
   } else if machines.is_any_overbooked(task) {
     fail :impossible
@@ -38,19 +34,29 @@ pub fn find_runs(given: Problem, edit budget: Budget) -> List<Run> fails NoPlan 
   runs_of(task, search.find_sequence(task, edit budget))
 }
 
-// If a batch isn't easy, it's halved, which soon leaves its hard groups by themselves.
-// allow(may-not-terminate): both halves are smaller, and a batch has at most a few hundred groups.
-fn plan_groups(split: Split, groups: [Group], edit budget: Budget) -> List<Run> fails NoPlan {
+fn plan_groups(split: Split, edit budget: Budget) -> List<Run> fails NoPlan {
   claim budget.follows(old budget)
 
-  if groups is [group] { return plan_group(split, group, edit budget) }
+  batches = batching.batches(split, split.groups.map(group => group.actions))
+  var runs = List<Run>()
+  _ = batching.try_by_halves(
+    batches,
+    index => split.groups[index].actions.size,
+    batch => {
+      runs.append(plan_batch(split, batch, edit budget) else return false)
+      true
+    },
+  )
 
-  together = split.part_for(groups.flat_map(group => group.actions))
-  if try_briefly(together, edit budget) is some(runs) { return runs }
+  runs
+}
 
-  half = batching.middle(groups.map(group => group.actions.size))
-  first_runs = plan_groups(split, groups[..half], edit budget)
-  first_runs + plan_groups(split, groups[half..], edit budget)
+// Returns none if there are several groups, and they aren't easy together.
+fn plan_batch(split: Split, batch: Batch, edit budget: Budget) -> List<Run>? fails NoPlan {
+  claim budget.follows(old budget)
+
+  if batch is [index] { return plan_group(split, split.groups[index], edit budget) }
+  try_briefly(split.part_for(batch.flat_map(index => split.groups[index].actions)), edit budget)
 }
 
 // It can take many rounds for pieces to agree on a set-up, so we see whether the whole group is
@@ -86,12 +92,13 @@ fn plan_in_pieces(split: Split, group: Group, edit budget: Budget) -> List<Run> 
   batches = batching.batches(split, group.shares())
   var leaders = BitSet.new()
   loop {
-    var draft = Draft { split, group }, misfit: Size? = none
+    var draft = Draft { split, group }
     _ = draft.add(leaders, edit budget)
-    for batch in batches {
-      misfit = draft.add_batch(batch, edit budget)
-      if misfit is not none { break }
-    }
+    misfit = batching.try_by_halves(
+      batches,
+      index => group.pieces[index].count(),
+      batch => draft.add_batch(batch, edit budget),
+    )
 
     leaders.add_all(group.pieces[misfit else return draft.runs])
   }
@@ -105,27 +112,19 @@ type Draft {
   runs: List<Run> = [],
 }
 
-// Adds the pieces together if that's easy, and otherwise by halves. Returns the first that doesn't
+// Returns false if there are several pieces and they aren't easy together, or if just one doesn't
 // fit.
-// allow(may-not-terminate): as in `plan_groups`.
-fn Draft.add_batch(edit self, batch: [Size], edit budget: Budget) -> Size? fails NoPlan {
+fn Draft.add_batch(edit self, batch: Batch, edit budget: Budget) -> Bool fails NoPlan {
   claim budget.follows(old budget)
 
-  if batch is [index] {
-    return if @add(@group.pieces[index], edit budget) { none } else { index }
-  }
+  if batch is [index] { return @add(@group.pieces[index], edit budget) }
 
   var pieces = BitSet.new()
   for index in batch { pieces.add_all(@group.pieces[index]) }
   found = try_briefly(@rest_of(pieces), edit budget) catch :impossible { none }
-  if found is some(runs) {
-    @runs.append(runs)
-    @planned.add_all(pieces)
-    return none
-  }
-
-  half = batching.middle(batch.map(index => @group.pieces[index].count()))
-  @add_batch(batch[..half], edit budget) else @add_batch(batch[half..], edit budget)
+  @runs.append(found else return false)
+  @planned.add_all(pieces)
+  true
 }
 
 // Returns false if the piece doesn't seem to fit with the set-up as it's been planned.
