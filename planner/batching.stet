@@ -1,7 +1,8 @@
-// Decides which separate shares of the work to try together.
+// Decides which groups, or which pieces of a group, to try together. splitting.stet says what those
+// words mean.
 //
 // A search takes a state for each outside event that it waits through, so a year of chores would be
-// costly if each waited through the calendar by itself. Shares that wait for nothing in common gain
+// costly if each waited through the calendar by itself. Those that wait for nothing in common gain
 // nothing from being together.
 
 import graph { UnionFind }
@@ -11,20 +12,20 @@ import ./splitting { Split, first_start }
 // A search's time and memory grow with the square of its actions. This many take about 50 MB.
 pub const most_actions = 500
 
-// Some shares, by position.
+// The positions of its members, among the groups or the pieces.
 pub type Batch = List<Size>
 
-// Each share is some actions, and goes in one batch with others that begin at about the same time.
-// As far as they can, the batches keep the shares in order.
-pub fn batches(split: Split, shares: [List<Action>]) -> List<Batch> {
+// Each member is given as its actions, and is batched with others that begin at about the same
+// time. As far as they can, the batches keep the members in order.
+pub fn batches(split: Split, members: [List<Action>]) -> List<Batch> {
   var found = List<Batch>()
-  for companions in waiting_together(split, shares) {
+  for companions in waiting_together(split, members) {
     var batch = Batch(), action_count = 0
-    for index in companions.sorted_by(index => first_start(shares[index])) {
-      action_count += shares[index].size
-      if not batch.is_empty() and action_count > room_for(split, shares[index]) {
+    for index in companions.sorted_by(index => first_start(members[index])) {
+      action_count += members[index].size
+      if not batch.is_empty() and action_count > room_for(split, members[index]) {
         found.push(replace(edit batch, []))
-        action_count = shares[index].size
+        action_count = members[index].size
       }
 
       batch.push(index)
@@ -36,16 +37,16 @@ pub fn batches(split: Split, shares: [List<Action>]) -> List<Batch> {
   found.map(batch => batch.sorted()).sorted_by(batch => batch[batch.size - 1])
 }
 
-// Puts the shares together if outside events change a fact that they have in common.
-fn waiting_together(split: Split, shares: [List<Action>]) -> List<Batch> {
+// Puts the members together if outside events change a fact that they have in common.
+fn waiting_together(split: Split, members: [List<Action>]) -> List<Batch> {
   var first_to_wait = Map<Fact, Size>(), linked = UnionFind.new()
-  for index, actions in shares {
+  for index, actions in members {
     for fact in split.facts_for(actions).filter(fact => split.outside_changes.has(fact)) {
       _ = linked.union(index, first_to_wait.get_or_insert(fact, index))
     }
   }
 
-  List.filled_by(shares.size, index => Size(index)).group_by(index => linked.find(index)).values()
+  List.filled_by(members.size, index => Size(index)).group_by(index => linked.find(index)).values()
 }
 
 // The most actions for a batch that these are to join. Once it has as many as the outside events
@@ -76,7 +77,7 @@ pub fn try_by_halves<E>(
   none
 }
 
-// Returns where to cut a batch that isn't easy, given its shares' sizes. The large ones are the
+// Returns where to cut a batch that isn't easy, given its members' sizes. The large ones are the
 // likeliest to be hard, so they weigh much more, and are soon by themselves.
 fn middle(sizes: [Int]) -> Size {
   require sizes.size >= 2

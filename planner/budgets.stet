@@ -1,4 +1,4 @@
-// Counts the states that a call tries, and keeps each way of planning to a part of them.
+// Counts the states that a call tries, and limits how many each way of planning may take.
 
 pub type NoPlan =
   | impossible

@@ -1,5 +1,11 @@
-// Splits a problem into groups that can't get in each other's way, and each group into pieces that
-// share only a set-up.
+// Splits a problem's work, so that it can be planned a little at a time. These are the planner's
+// words for what comes of that.
+//
+// - A group is some actions that can't get in any other group's way, so it's planned by itself.
+// - A piece is some of a group's actions that the rest of the group can't help. Pieces may overlap.
+// - A set-up is the actions that are in more than one piece, such as unlocking a site.
+// - A batch is some groups, or some pieces of one group, that are tried in one search because they
+//   wait for the same outside events. Those are its members.
 
 import bitset { BitSet }
 import graph { Graph, UnionFind }
@@ -9,9 +15,9 @@ import ./numbering
 pub data Split {
   // No action changes a fact that an action in another group needs or changes.
   groups: List<Group>,
-  // The goal's facts that every part has to allow for, since no action changes them.
+  // The goal's facts that every group has to allow for, since no action changes them.
   common_goal: List<Fact>,
-  // The rest of the problem, by fact, so that finding one part doesn't go through all the others.
+  // The rest of the problem, by fact, so that `problem_for` doesn't have to go through all of it.
   initial: Set<Fact>,
   goal: Set<Fact>,
   outside_changes: Map<Fact, List<OutsideEvent>>,
@@ -19,8 +25,7 @@ pub data Split {
 }
 
 // Some of a group's actions, by position. A piece has every action that changes a fact which it
-// uses, or uses a fact which it removes, so the rest can't help it. Where two pieces overlap,
-// that's their set-up.
+// uses, or uses a fact which it removes.
 pub type Piece = BitSet
 
 pub data Group { actions: List<Action>, pieces: List<Piece> }
@@ -30,14 +35,14 @@ pub fn Group.actions_in(self, piece: Piece) -> List<Action> {
 }
 
 // Returns each piece's actions, leaving out those that are in an earlier piece.
-pub fn Group.shares(self) -> List<List<Action>> {
-  var shares = List<List<Action>>(), covered = BitSet.new()
+pub fn Group.new_actions_by_piece(self) -> List<List<Action>> {
+  var lists = List<List<Action>>(), covered = BitSet.new()
   for piece in @pieces {
-    shares.push(@actions_in(without(piece, covered)))
+    lists.push(@actions_in(without(piece, covered)))
     covered.add_all(piece)
   }
 
-  shares
+  lists
 }
 
 pub fn without(take piece: Piece, others: Piece) -> Piece {
@@ -61,7 +66,7 @@ pub fn Split.new(problem: Problem) -> Split {
   var groups = Map<Size, List<Action>>()
   for index, action in actions { groups.get_or_insert(linked.find(index), []).push(action) }
 
-  // Unless outside events can undo the goal, no part has to wait for what they add to it.
+  // Unless outside events can undo the goal, no group has to wait for what they add to it.
   goal = Set.of(problem.goal)
   outside_changes = changes_by_fact(problem.outside_events)
   is_lasting = problem.outside_events.all(event => not event.removes.any(fact => goal.has(fact)))
@@ -144,17 +149,17 @@ pub fn Split.facts_for(self, actions: [Action]) -> List<Fact> {
 
 // Returns the problem as these actions see it, with any events that are `given` on top of its own.
 // If they're a piece, or several, and that has no plan with none given, then the whole has none.
-pub fn Split.part_for(self, actions: [Action], given: [OutsideEvent] = []) -> Problem {
+pub fn Split.problem_for(self, actions: [Action], given: [OutsideEvent] = []) -> Problem {
   given_changes = changes_by_fact(given)
   begins = first_start(actions)
-  var part = Problem { actions, goal: [], deadline: @deadline }
+  var problem = Problem { actions, goal: [], deadline: @deadline }
   for fact in @facts_for(actions) {
     var changes = List<OutsideEvent>(), is_initial = @initial.has(fact)
     if @outside_changes.get(fact) is some(events) { changes.extend(events) }
     if given_changes.get(fact) is some(events) { changes.extend(events) }
 
     if @goal.has(fact) {
-      part.goal.push(fact)
+      problem.goal.push(fact)
     } else if changes.filter(event => event.at < begins).max_by(event => event.at) is some(last) {
       // Only the actions use this fact, so they needn't wait through what happens before they
       // begin.
@@ -162,11 +167,11 @@ pub fn Split.part_for(self, actions: [Action], given: [OutsideEvent] = []) -> Pr
       changes.retain(event => event.at >= begins)
     }
 
-    if is_initial { part.initial.push(fact) }
-    part.outside_events.append(changes)
+    if is_initial { problem.initial.push(fact) }
+    problem.outside_events.append(changes)
   }
 
-  part
+  problem
 }
 
 // None of the actions can start before this tick.
