@@ -1,7 +1,9 @@
 // A problem in the form that the planner works on, with numbers in place of names.
 
 import bitset { BitSet }
-import ../problems { Action, Fact, Length, OutsideEvent, Problem, Tick }
+import ../problems { Fact, Length, OutsideEvent, Problem, Tick }
+import ./expiring { find_expiries }
+import ./usefulness { useful_actions }
 
 // In an open-ended task, a limit that's this late is as good as none.
 pub const far_future = problems.max_tick / 2
@@ -73,9 +75,8 @@ pub fn Task.new(problem: Problem) -> Task {
   initial = BitSet.of(number(edit ids, problem.initial))
   goal = number(edit ids, problem.goal)
   last_tick = problem.last_tick()
-  expiries = find_expiries(jobs, events, ids.size, last_tick)
-  var task = Task { fact_count: ids.size, initial, jobs, events, expiries, goal, last_tick }
-  task.rule_out_overlong_jobs()
+  var task = Task { fact_count: ids.size, initial, jobs, events, expiries: [], goal, last_tick }
+  task.expiries = find_expiries(task)
   task
 }
 
@@ -135,29 +136,6 @@ fn number(edit ids: Map<Fact, FactId>, facts: [Fact]) -> List<FactId> {
   found
 }
 
-// Nothing needs a fact to be absent, so an action only helps if it adds one that's wanted, and its
-// window leaves it time to run.
-pub fn useful_actions(problem: Problem) -> List<Action> {
-  var providers = Map<Fact, List<Size>>()
-  for index, action in problem.actions {
-    if action.earliest_start + action.duration > action.latest_end() { continue }
-    for fact in action.at_start.adds + action.at_end.adds {
-      providers.get_or_insert(fact, []).push(index)
-    }
-  }
-
-  var wanted = copy problem.goal, useful = BitSet.new()
-  while wanted.pop() is some(fact) {
-    indexes = providers.swap_remove(fact) else continue
-    for index in indexes {
-      action = problem.actions[index]
-      if useful.add(index) { wanted.append(action.start_needs() + action.end_needs()) }
-    }
-  }
-
-  useful.list().map(index => problem.actions[index])
-}
-
 // The goal can't be reached between two outside events that share a tick, so they count as one.
 pub fn merge_by_tick(events: [OutsideEvent]) -> List<OutsideEvent> {
   var merged = Map<Tick, OutsideEvent>()
@@ -168,68 +146,4 @@ pub fn merge_by_tick(events: [OutsideEvent]) -> List<OutsideEvent> {
   }
 
   merged.values().sorted_by(event => event.at)
-}
-
-// An event expires at the deadline, when its job is due, or when a fact that it needs is removed
-// for good.
-fn find_expiries(jobs: [Job], events: [Event], fact_count: Size, last_tick: Tick) -> List<Int> {
-  var usable_until = List.filled(fact_count, Int(last_tick))
-  for event in events {
-    :outside(tick) = event.kind else continue
-    if tick > last_tick { break }
-    for fact in event.removes { usable_until[fact] = tick - 1 }
-    for fact in event.adds { usable_until[fact] = last_tick }
-  }
-
-  for event in events {
-    if event.kind is :outside(_) { continue }
-    for fact in event.adds { usable_until[fact] = last_tick }
-  }
-
-  var expiries =
-    events.map(event => event.needs.map(fact => usable_until[fact]).min() else last_tick)
-  for id, job in jobs {
-    expiries[end_of(id)] = min(expiries[end_of(id)], job.latest_end)
-    expiries[start_of(id)] = min(expiries[start_of(id)], expiries[end_of(id)] - job.duration)
-  }
-
-  expiries
-}
-
-// A job can't run if it outlasts every job or window that could hold a fact for it. That's an easy
-// mistake to make, and the search would only find it out by trying everything else.
-fn Task.rule_out_overlong_jobs(edit self) {
-  longest_holds = @longest_holds()
-  for id, job in @jobs {
-    for fact in job.throughout {
-      // The hold has to start a tick sooner, and end a tick later.
-      if @events[start_of(id)].needs.has(fact) and longest_holds[fact] < job.duration + 2 {
-        @expiries[start_of(id)] = -1
-      }
-    }
-  }
-}
-
-// For each fact, the most ticks from an event that adds it until it's certain to be lost. The
-// initial facts count as added at tick -1, and every fact as lost once the last tick is over.
-fn Task.longest_holds(self) -> List<Int> {
-  var longest = List.filled(@fact_count, 0), lost_at = List.filled(@fact_count, @last_tick + 1)
-  for _, event in reverse @events {
-    for fact in event.adds {
-      hold = match event.kind {
-        :outside(tick) => lost_at[fact] - tick
-        :start(job) if @events[end_of(job)].removes.has(fact) => Int(@jobs[job].duration)
-        else => Int.max_value()
-      }
-
-      longest[fact] = max(longest[fact], hold)
-    }
-
-    if event.kind is :outside(tick) {
-      for fact in event.removes { lost_at[fact] = min(lost_at[fact], tick) }
-    }
-  }
-
-  for fact in @initial.list() { longest[fact] = max(longest[fact], lost_at[fact] + 1) }
-  longest
 }

@@ -1,4 +1,5 @@
 import ../bench/actions { holder, job }
+import ../problems { Action }
 import ../tests/helpers/samples { window }
 
 test "only the actions that lead to the goal are kept" {
@@ -17,14 +18,6 @@ test "outside events are sorted, and merged if they share a tick" {
 
 test "a fact that's listed twice counts once" {
   expect Task.new(Problem { goal: ["a", "b", "a"] }).goal == [0, 1]
-}
-
-test "a job expires with the last window that it could use" {
-  outside_events = window("day", 6, 18) + window("day", 30, 42)
-  problem = Problem { actions: [job("mow", 3, ["day"])], outside_events, goal: ["mow done"] }
-  expect Task.new(problem).expiries[..2] == [38, 41]
-  expect Task.new(Problem { ..problem, deadline: 35 }).expiries[..2] == [32, 35]
-  expect Task.new(Problem { ..problem, deadline: 25 }).expiries[..2] == [14, 17]
 }
 
 test "a task isn't open-ended if it could run out of time" {

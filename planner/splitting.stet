@@ -10,7 +10,7 @@
 import bitset { BitSet }
 import graph { Graph, UnionFind }
 import ../problems { Action, Fact, OutsideEvent, Problem, Tick }
-import ./numbering
+import ./usefulness { useful_actions }
 
 pub data Split {
   // No action changes a fact that an action in another group needs or changes.
@@ -51,7 +51,7 @@ pub fn without(take piece: Piece, others: Piece) -> Piece {
 }
 
 pub fn Split.new(problem: Problem) -> Split {
-  actions = numbering.useful_actions(problem)
+  actions = useful_actions(problem)
   var changers = Map<Fact, Size>(), linked = UnionFind.new()
   for index, action in actions {
     for fact in action.changes() { changers[fact] = index }
