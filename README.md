@@ -159,7 +159,7 @@ Pieces are searched together if they can't agree on one way to do the set-up, if
 - Steps are listed by their starts, and each one's `end` is its start plus its action's duration.
 - With no limit, the finish that `find_shortest_plan` returns is within the tolerance of its bound.
 - The planner's count of states never passes the limit that it's handed, and `find_shortest_plan` stops short of the tolerance only at that limit. It's only tested that this limit is your `max_states`, and that every state is counted.
-- Given the gaps that have to be kept between steps, the planner finds the earliest or the latest times that keep them. It finds none only if they contradict each other (planner/network.stet).
+- Given the gaps that have to be kept between steps, the planner finds the earliest or the latest times that keep them. It finds none only if they contradict each other (network.stet).
 
 Nothing else is proved about the search, or about how its answer becomes start times. So it isn't proved that no plan finishes before the bound. Nor is it proved that a call returns, and doesn't panic or run forever.
 

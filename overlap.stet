@@ -2,8 +2,8 @@
 
 pub module
 
+import ./network { Times }
 import ./planner/budgets { Budget }
-import ./planner/network { Times }
 import ./planner/planning
 import ./planner/shortening
 import ./plans

@@ -2,7 +2,7 @@
 
 part proofs/slack
 
-import ./planner/network { Times }
+import ./network { Times }
 import ./problems { Action, InvalidProblem, Problem, Tick }
 import ./replaying { Flaw, Leeway, Run }
 

@@ -3,7 +3,7 @@
 
 part histories, lateness, leeway, rules, proofs/idle_events, proofs/same_order
 
-import ./planner/network { Link, Times }
+import ./network { Link, Times }
 import ./problems { Action, Fact, InvalidProblem, Problem, Scope, Tick }
 
 // One run of the action with this name.

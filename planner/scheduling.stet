@@ -1,8 +1,8 @@
 // Gives times to a sequence of events. Only those that interfere are kept in their order.
 
+import ../network { Link }
 import ../problems { Tick }
 import ../replaying { Run }
-import ./network { Link }
 import ./numbering { Event, EventId, JobId, Task }
 
 // The constraints on each run's start. A run's number is its position in the first two lists.
