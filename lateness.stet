@@ -1,4 +1,5 @@
-// Why a plan still works when it runs late. These definitions are only used in proofs.
+// What it means to put off a plan's runs and keep their order. These definitions are only used in
+// proofs.
 
 part of replaying
 
@@ -58,36 +59,4 @@ spec fn is_ordered(a: Event, b: Event) -> Bool {
 spec fn delay_of(position: Int, delays: [Int]) -> Int {
   if 0 <= position < delays.size { return delays[position] }
   if delays.size <= position < 2 * delays.size { delays[position - delays.size] } else { 0 }
-}
-
-pub spec fn are_put_off(late: [Run], runs: [Run], delays: [Int]) -> Bool {
-  late.size == runs.size == delays.size and every i, run in runs {
-    late[i].action == run.action and late[i].start == run.start + delays[i]
-  }
-}
-
-pub proof fn stays_within_horizon(problem: Problem, runs: [Run], delays: [Int], horizon: Int) {
-  require can_put_off(problem, runs, delays, horizon)
-  claim are_delays(delays, runs.size) and every i, run in runs { run.start + delays[i] <= horizon }
-}
-
-// A working plan still works once it has been put off in this way.
-pub proof fn late_runs_work(
-  problem: Problem,
-  runs: [Run],
-  finish: Tick,
-  late_runs: [Run],
-  delays: [Int],
-  horizon: Int,
-) {
-  require problems.is_valid(problem),
-    solves(problem, runs, finish),
-    problem.may_slip(finish, horizon)
-  require can_put_off(problem, runs, delays, horizon), are_put_off(late_runs, runs, delays)
-  claim works_by(problem, late_runs, horizon)
-
-  if timeline_of(problem, runs) returns early and timeline_of(problem, late_runs) returns late {
-    events_move_with_their_runs(problem, early, late, delays)
-    still_works(problem, early, late, delays, finish, horizon)
-  }
 }

@@ -1,6 +1,6 @@
 // Solves a simple temporal network: some times, and the least gaps between them.
 
-part settling
+part proofs/settling
 
 // Time number `to` is at least `lag` ticks after time number `from`. The lag may be negative.
 pub data Link { from: Size, to: Size, lag: Int }
@@ -41,7 +41,7 @@ pub fn earliest(floors: [Int], links: [Link]) -> List<Int>? {
     spec before = times
     var is_settled = true
     for done, link in links {
-      // This ties the loop to the passes that settling.stet counts.
+      // This ties the loop to the passes that proofs/settling.stet counts.
       invariant times == after_pass(before, links[..done])
       invariant if respects(before, links) { is_settled }
       invariant if is_settled { times == before }

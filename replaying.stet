@@ -1,7 +1,7 @@
 // Judges a list of timed actions by the rules, and says how late they can run. It knows nothing of
 // how plans are found.
 
-part histories, lateness, leeway, rules, proofs/idle_events, proofs/same_order
+part histories, lateness, leeway, rules, proofs/finish, proofs/idle_events, proofs/same_order
 
 import ./network { Link, Times }
 import ./problems { Action, Fact, InvalidProblem, Problem, Scope, Tick }

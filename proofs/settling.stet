@@ -1,4 +1,4 @@
-// Proves that `earliest` makes enough passes. It's only used in proofs.
+// Proves that `earliest` makes enough passes.
 //
 // Take any solution, and see how far each time is behind it. As in Dijkstra's algorithm, the open
 // time that's least behind can never move again, so each pass closes one more time.
