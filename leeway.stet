@@ -36,7 +36,7 @@ pub fn leeway_of(problem: Problem, runs: [Run], horizon: Tick) -> Leeway fails F
   }
 
   whole = timeline_of(problem, runs)
-  timeline = whole.within(problem.scope())
+  timeline = whole.without_idle_events(problem.scope())
   proof idle_events_limit_no_delay(problem, whole, timeline, problem.scope(), horizon)
 
   timeline.leeway(horizon)

@@ -1,5 +1,7 @@
 // What a user declares: actions, outside events and a goal.
 
+part idle_events
+
 // The end of time. It leaves room to add up a few ticks and durations in an Int.
 pub const max_tick = 1 << 60
 
@@ -100,38 +102,6 @@ internal fn Problem.last_tick(self) -> Tick {
   }
 
   @deadline else max_tick
-}
-
-// What an outside event has to touch if it's to matter to any plan. One that doesn't is idle.
-internal data Scope { facts: Set<Fact>, last_tick: Tick }
-
-internal fn Problem.scope(self) -> Scope {
-  claim result.covers(self)
-
-  var facts = Set.of(@goal)
-  for action in @actions { facts.extend(action.facts()) }
-  Scope { facts, last_tick: @last_tick() }
-}
-
-internal spec fn Scope.covers(self, problem: Problem) -> Bool {
-  @last_tick == problem.last_tick()
-    and (every fact in problem.goal { @facts.has(fact) })
-    and every action in problem.actions {
-      every fact: Fact {
-        if action.names(fact) { @facts.has(fact) }
-      }
-    }
-}
-
-internal fn Scope.is_touched_by(self, at: Int, adds: [Fact], removes: [Fact]) -> Bool {
-  at <= @last_tick and (adds.any(fact => @facts.has(fact)) or removes.any(fact => @facts.has(fact)))
-}
-
-internal fn Problem.without_idle_events(self) -> Problem {
-  scope = @scope()
-  outside_events =
-    @outside_events.filter(event => scope.is_touched_by(event.at, event.adds, event.removes))
-  Problem { ..self, outside_events }
 }
 
 // A plan's finish may slip to the deadline, but not as far as an outside event that undoes the

@@ -75,7 +75,7 @@ pub fn replay(problem: Problem, runs: [Run]) -> Tick fails InvalidProblem | Flaw
 
   problems.validate(problem)
   whole = timeline_of(problem, runs)
-  timeline = whole.within(problem.scope())
+  timeline = whole.without_idle_events(problem.scope())
   proof idle_events_change_nothing(problem, whole, timeline, problem.scope())
 
   timeline.check_windows()
@@ -152,8 +152,8 @@ fn timeline_of(problem: Problem, runs: [Run]) -> Timeline fails Flaw {
   Timeline { initial: problem.initial, spans, events }
 }
 
-// Leaves out the idle outside events. The checks compare events in pairs, so those would be costly.
-fn Timeline.within(self, scope: Scope) -> Timeline {
+// The checks compare events in pairs, so idle outside events would be costly.
+fn Timeline.without_idle_events(self, scope: Scope) -> Timeline {
   proved require @events.size >= 2 * @spans.size
   claim result.abridges(self, scope)
 

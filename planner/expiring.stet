@@ -22,7 +22,6 @@ fn last_usable_ticks(task: Task) -> List<Int> {
   var usable_until = List.filled(task.fact_count, Int(task.last_tick))
   for event in task.events {
     :outside(tick) = event.kind else continue
-    if tick > task.last_tick { break }
     for fact in event.removes { usable_until[fact] = tick - 1 }
     for fact in event.adds { usable_until[fact] = task.last_tick }
   }

@@ -8,7 +8,7 @@ import ./numbering { EventId, FactId, JobId, Task, end_of, start_of }
 // A machine is a fact that's only added by the ends of jobs whose starts use it up. So those jobs
 // run one at a time, and since adding a fact interferes with needing it, a tick apart.
 pub fn is_any_overbooked(task: Task) -> Bool {
-  adders = adders_in_time(task)
+  adders = adders_by_fact(task)
   due = essential_jobs(task, adders)
   for fact, events in adders {
     jobs = events.filter_map(id => job_giving_back(task, id, fact))
@@ -37,11 +37,10 @@ fn is_overbooked_from(task: Task, booked: [JobId], due: Map<JobId, Int>, from: T
   false
 }
 
-// For each fact, the events that add it, leaving out any outside events after the deadline.
-fn adders_in_time(task: Task) -> List<List<EventId>> {
+// For each fact, the events that add it.
+fn adders_by_fact(task: Task) -> List<List<EventId>> {
   var adders = List.filled(task.fact_count, List<EventId>())
   for id, event in task.events {
-    if event.kind is :outside(tick) and tick > task.last_tick { break }
     for fact in event.adds { adders[fact].push(id) }
   }
 

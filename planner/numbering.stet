@@ -30,6 +30,7 @@ pub data Task {
   initial: BitSet,
   jobs: List<Job>,
   // Each job's start and end, and then the outside events in order of time, one for each tick.
+  // None is after the last tick.
   events: List<Event>,
   // For each event, a tick after which no plan can have it. It's negative if none ever can.
   expiries: List<Int>,
@@ -63,7 +64,12 @@ pub fn Task.new(problem: Problem) -> Task {
     })
   }
 
+  last_tick = problem.last_tick()
   for outside in merge_by_tick(problem.outside_events) {
+    // `find_runs` has dropped these, but `plain_bound` tries earlier deadlines with the same
+    // events.
+    if outside.at > last_tick { break }
+
     events.push(Event {
       kind: :outside(outside.at),
       needs: [],
@@ -74,7 +80,6 @@ pub fn Task.new(problem: Problem) -> Task {
 
   initial = BitSet.of(number(edit ids, problem.initial))
   goal = number(edit ids, problem.goal)
-  last_tick = problem.last_tick()
   var task = Task { fact_count: ids.size, initial, jobs, events, expiries: [], goal, last_tick }
   task.expiries = find_expiries(task)
   task

@@ -16,6 +16,11 @@ test "outside events are sorted, and merged if they share a tick" {
   expect task.outside_tick(2) == 9 and task.outside_tick(3) is none
 }
 
+test "an outside event is left out if it's after the deadline" {
+  task = Task.new(Problem { outside_events: window("a", 5, 9), goal: ["a"], deadline: each(5, 8) })
+  expect task.events.map(event => event.kind) == [:outside(5)]
+}
+
 test "a fact that's listed twice counts once" {
   expect Task.new(Problem { goal: ["a", "b", "a"] }).goal == [0, 1]
 }

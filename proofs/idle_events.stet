@@ -25,10 +25,10 @@ spec fn Event.is_idle(self, scope: Scope) -> Bool {
       and every fact in @removes { not scope.facts.has(fact) })
 }
 
-spec fn Timeline.is_within(self, scope: Scope) -> Bool {
+spec fn Timeline.runs_name_only(self, facts: Set<Fact>) -> Bool {
   every span in @spans {
     every fact: Fact {
-      if span.action.names(fact) { scope.facts.has(fact) }
+      if span.action.names(fact) { facts.has(fact) }
     }
   }
 }
@@ -44,7 +44,7 @@ proof fn idle_events_change_nothing(
   scope: Scope,
 ) {
   require problems.is_valid(problem), whole.follows(problem), brief.abridges(whole, scope)
-  require whole.is_within(scope), scope.covers(problem)
+  require whole.runs_name_only(scope.facts), scope.covers(problem)
   claim brief.has_every_end()
   claim if whole.is_over_by(scope.last_tick) { brief.meets_needs() == whole.meets_needs() }
   claim if whole.is_over_by(scope.last_tick) {
@@ -67,7 +67,7 @@ proof fn idle_events_limit_no_delay(
   scope: Scope,
   horizon: Int,
 ) {
-  require whole.follows(problem), brief.abridges(whole, scope), whole.is_within(scope)
+  require whole.follows(problem), brief.abridges(whole, scope), whole.runs_name_only(scope.facts)
   require horizon <= scope.last_tick
   claim every delays: Times {
     brief.allows(delays.all, horizon) == whole.allows(delays.all, horizon)

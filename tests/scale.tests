@@ -68,7 +68,7 @@ test "a job is ruled out at once if it's too long for all of its windows" (seed:
   var rng = random.new(seed)
   for _ in 0..20 {
     world = world_of_windows(edit rng)
-    if without_idle_events(world).soonest_finish() is none {
+    if with_only_real_changes(world).soonest_finish() is none {
       expect overlap.find_plan(world.problem(), max_states: 1) fails :impossible
     } else if world.soonest_finish() is none {
       expect overlap.find_plan(world.problem(), max_states: none) fails :impossible
@@ -79,7 +79,7 @@ test "a job is ruled out at once if it's too long for all of its windows" (seed:
 }
 
 // An event that changes nothing leaves the windows as they are, but can still be in a job's way.
-fn without_idle_events(world: World) -> World {
+fn with_only_real_changes(world: World) -> World {
   var facts = world.initial, outside = List<(Int, Change)>()
   for (at, change) in world.outside {
     after = (facts & ~change.removes) | change.adds
