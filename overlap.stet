@@ -36,33 +36,11 @@ pub type NoPlan = budgets.NoPlan
 pub fn find_plan(problem: Problem, max_states: Size? = 100_000) -> Plan
     fails InvalidProblem | NoPlan {
   claim (fails InvalidProblem) == not problems.is_valid(problem)
-  claim if succeeds { replaying.solves(problem, result.runs(), result.finish) }
-  claim if succeeds { result.is_well_listed(problem.actions) }
-  claim if succeeds { result.is_punctual(problem.actions) }
-
-  // Running late within either kind of slack never breaks the plan. With no deadline, it doesn't
-  // put off the finish.
-  claim if succeeds {
-    horizon = problem.horizon(result.finish)
-    problem.may_slip(result.finish, horizon) and every late: List<Run> {
-      if result.has_slack_for(late) { replaying.works_by(problem, late, horizon) }
-    }
-  }
-
-  claim if succeeds {
-    every delay: Tick { result.has_slack_for(result.runs(delay)) }
-  }
-
-  claim if succeeds {
-    result.withholds_no_slack(problem, result.runs(), problem.horizon(result.finish))
-  }
+  claim if succeeds { keeps_promises(result, problem) }
 
   problems.validate(problem)
   var budget = Budget { limit: max_states }
-  runs = planning.find_runs(problem, edit budget).sorted_by(run => run.start)
-  plans.plan_of(problem, runs) catch _ {
-    panic("the planner broke a rule, which is a bug in this package")
-  }
+  plan_for(problem, planning.find_runs(problem, edit budget).sorted_by(run => run.start))
 }
 
 // Looks for the plan with the earliest finish. It stops once that finish is within `tolerance`
@@ -76,37 +54,12 @@ pub fn find_shortest_plan(
   claim (fails InvalidProblem) == not problems.is_valid(problem)
   claim if succeeds { result.bound <= result.plan.finish }
   claim if succeeds and max_states is none { result.plan.finish <= result.bound + tolerance }
-
-  // The plan keeps all the promises that `find_plan` makes, for the problem as it was given.
-  claim if succeeds {
-    replaying.solves(problem, result.plan.runs(), result.plan.finish)
-  }
-
-  claim if succeeds { result.plan.is_well_listed(problem.actions) }
-  claim if succeeds { result.plan.is_punctual(problem.actions) }
-  claim if succeeds {
-    horizon = problem.horizon(result.plan.finish)
-    problem.may_slip(result.plan.finish, horizon) and every late: List<Run> {
-      if result.plan.has_slack_for(late) { replaying.works_by(problem, late, horizon) }
-    }
-  }
-
-  claim if succeeds {
-    every delay: Tick { result.plan.has_slack_for(result.plan.runs(delay)) }
-  }
-
-  claim if succeeds {
-    result.plan.withholds_no_slack(problem, result.plan.runs(), problem.horizon(result.plan.finish))
-  }
+  claim if succeeds { keeps_promises(result.plan, problem) }
 
   problems.validate(problem)
   var budget = Budget { limit: max_states }
   best = shortening.shorten(problem, tolerance, edit budget)
-  plan = plans.plan_of(problem, best.runs) catch _ {
-    panic("these runs have already been replayed")
-  }
-
-  BestPlan { plan, bound: best.bound }
+  BestPlan { plan: plan_for(problem, best.runs), bound: best.bound }
 }
 
 // Checks a plan that you wrote or changed, whose runs may be in any order. Returns the first tick
@@ -116,4 +69,28 @@ pub fn replay(problem: Problem, runs: [Run]) -> Tick fails InvalidProblem | Flaw
   claim if succeeds { replaying.are_in_windows(runs, problem.actions) }
 
   replaying.replay(problem, runs)
+}
+
+// What both planning calls promise of a plan, for the problem as it was given.
+spec fn keeps_promises(plan: Plan, problem: Problem) -> Bool {
+  // With no deadline, this is the finish, so running late doesn't put that off.
+  horizon = problem.horizon(plan.finish)
+
+  replaying.solves(problem, plan.runs(), plan.finish)
+    and plan.is_well_listed(problem.actions)
+    and plan.is_punctual(problem.actions)
+    and problem.may_slip(plan.finish, horizon)
+    and (every late: List<Run> {
+      if plan.has_slack_for(late) { replaying.works_by(problem, late, horizon) }
+    })
+    and (every delay: Tick { plan.has_slack_for(plan.runs(delay)) })
+    and plan.withholds_no_slack(problem, plan.runs(), horizon)
+}
+
+fn plan_for(problem: Problem, runs: [Run]) -> Plan {
+  proved require every i in 1..runs.size { runs[i - 1].start <= runs[i].start }
+  claim keeps_promises(result, problem)
+  claim replaying.solves(problem, runs, result.finish)
+
+  plans.plan_of(problem, runs) catch _ { panic("runs that have been replayed name their actions") }
 }

@@ -3,7 +3,7 @@
 part proofs/slack
 
 import ./network { Times }
-import ./problems { Action, InvalidProblem, Problem, Tick }
+import ./problems { Action, Problem, Tick }
 import ./replaying { Flaw, Leeway, Run }
 
 pub data Step {
@@ -113,8 +113,17 @@ internal spec fn Plan.withholds_no_slack(
   }
 }
 
+// Checks what the planner found, since nothing is proved about how it was found.
+pub fn finish_of(problem: Problem, runs: [Run]) -> Tick {
+  claim problems.is_valid(problem) and replaying.solves(problem, runs, result)
+
+  replaying.replay(problem, runs) catch _ {
+    panic("the planner broke a rule, which is a bug in this package")
+  }
+}
+
 // Checks the runs, and gives each its slack.
-pub fn plan_of(problem: Problem, runs: [Run]) -> Plan fails InvalidProblem | Flaw {
+pub fn plan_of(problem: Problem, runs: [Run]) -> Plan fails Flaw {
   claim if succeeds {
     result.runs() == runs and replaying.solves(problem, runs, result.finish)
   }
@@ -139,7 +148,7 @@ pub fn plan_of(problem: Problem, runs: [Run]) -> Plan fails InvalidProblem | Fla
 
   claim if succeeds { result.is_punctual(problem.actions) }
 
-  finish = replaying.replay(problem, runs)
+  finish = finish_of(problem, runs)
   horizon = problem.horizon(finish)
   leeway = replaying.leeway_of(problem, runs, horizon)
   plan = Plan { steps: steps_of(problem.actions, runs, leeway), finish }

@@ -4,6 +4,7 @@
 // the states. So several aims take turns, and each try has an allowance. None of that depends on
 // the call's limit, which only cuts the tries short, so a larger limit can't give a worse answer.
 
+import ../plans { finish_of }
 import ../problems { Action, Problem, Tick }
 import ../replaying { Run }
 import ./bounding
@@ -13,6 +14,8 @@ import ./splitting { Split }
 
 // The shortest plan so far, and a tick before which no plan can finish.
 pub data Best { runs: List<Run>, finish: Tick, bound: Tick } where bound <= finish
+
+fn Best.gap(self) -> Tick { @finish - @bound }
 
 spec fn Best.is_for(self, problem: Problem) -> Bool {
   replaying.solves(problem, @runs, @finish)
@@ -65,7 +68,7 @@ pub fn shorten(problem: Problem, tolerance: Tick, edit budget: Budget) -> Best f
   // This is enough to play the plan's events, and make as many mistakes.
   allowance = 2 * (2 * runs.size + relevant.outside_events.size) + 1
   var pursuits = Aim.all.map(aim => Pursuit { aim, allowance })
-  while best.finish - best.bound > tolerance and not budget.is_used_up() {
+  while best.gap() > tolerance and not budget.is_used_up() {
     invariant best.is_for(problem) and budget.follows(old budget)
 
     edit pursuit = pursuits.min_by(each => each.cost / each.aim.weight) else panic("there are aims")
@@ -73,11 +76,7 @@ pub fn shorten(problem: Problem, tolerance: Tick, edit budget: Budget) -> Best f
     spent_before = budget.spent
     verdict = try_deadline(relevant, deadline, pursuit.allowance, edit budget)
     best.learn(problem, deadline, verdict)
-    pursuit.note_try(
-      verdict is not :undecided,
-      budget.spent - spent_before,
-      best.finish - best.bound,
-    )
+    pursuit.note_try(verdict is not :undecided, budget.spent - spent_before, best.gap())
   }
 
   best
@@ -118,17 +117,9 @@ fn Best.learn(edit self, problem: Problem, deadline: Tick, verdict: Verdict) {
   }
 }
 
-fn finish_of(problem: Problem, runs: [Run]) -> Tick {
-  claim replaying.solves(problem, runs, result)
-
-  replaying.replay(problem, runs) catch _ {
-    panic("the planner broke a rule, which is a bug in this package")
-  }
-}
-
 // No aim asks for more than the tolerance calls for.
 fn Pursuit.deadline(self, best: Best, tolerance: Tick) -> Tick {
-  room = best.finish - best.bound - tolerance - 1
+  room = best.gap() - tolerance - 1
   match @aim {
     :halve => best.finish - 1 - room / 2
     :shave => best.finish - 1 - room / 8
