@@ -73,7 +73,7 @@ pub fn replay(problem: Problem, runs: [Run]) -> Tick fails InvalidProblem | Flaw
 
 // What both planning calls promise of a plan, for the problem as it was given.
 spec fn keeps_promises(plan: Plan, problem: Problem) -> Bool {
-  // With no deadline, this is the finish, so running late doesn't put that off.
+  // Running late within either kind of slack never breaks the plan, or takes it past this tick.
   horizon = problem.horizon(plan.finish)
 
   replaying.solves(problem, plan.runs(), plan.finish)

@@ -87,6 +87,7 @@ fn small_groups_first(problem: Problem) -> List<Action> {
   Split.new(problem).groups.sorted_by(group => group.actions.size).flat_map(group => group.actions)
 }
 
+// Looks for a plan that meets the deadline, in at most this many states.
 fn try_deadline(problem: Problem, deadline: Tick, states: Size, edit budget: Budget) -> Verdict {
   claim budget.follows(old budget)
 
